@@ -1,0 +1,49 @@
+// Compares an intact record with the one before it, to say what may have happened between them.
+import ./record { Record }
+
+pub const rollover_ms = 65_536
+pub const max_silence_ms = 2000  // The controller promises a record at least this often.
+
+// Sequence numbers roll over too, so a step of half their range or more counts as a step back.
+const max_sequence_step = (1 << 31) - 1
+
+// Why a record doesn't simply follow the one before it.
+pub type Break =
+  | short_gap(Missing)  // Too few records are missing to hide a rollover.
+  | long_gap(Missing)   // The time that passed could be whole rollovers more than it seems.
+  | overdue             // The controller was silent for longer than it promises.
+  | out_of_order
+  | restarted
+  | block_count_changed
+
+// Sequence numbers, with both ends included.
+pub data Missing { first: u32, last: u32 }
+
+pub fn break_between(earlier: Record, later: Record) -> Break? {
+  if later.boot != earlier.boot { return :restarted }
+  if later.block_count != earlier.block_count { return :block_count_changed }
+
+  steps = Int(later.sequence -% earlier.sequence)
+  if steps == 0 or steps > max_sequence_step { return :out_of_order }
+
+  elapsed = elapsed_ms(earlier, later)
+  longest_possible = steps * max_silence_ms
+  if elapsed > longest_possible { return :overdue }
+  if steps == 1 { return none }
+
+  missing = Missing { first: earlier.sequence +% 1, last: later.sequence -% 1 }
+  if elapsed + rollover_ms <= longest_possible { :long_gap(missing) } else { :short_gap(missing) }
+}
+
+// Returns the least time that the counters allow between the records. A restart begins again at 0.
+pub fn elapsed_ms(earlier: Record, later: Record) -> Int {
+  if later.boot == earlier.boot { Int(later.counter -% earlier.counter) } else { later.counter }
+}
+
+// Whether the time that really passed may differ from `elapsed_ms`.
+pub fn Break.loses_time(self) -> Bool {
+  match self {
+    :short_gap(_) => false
+    :long_gap(_) | :overdue | :out_of_order | :restarted | :block_count_changed => true
+  }
+}
