@@ -30,3 +30,5 @@ pub fn snapshot(sequence: u32, counter: u16, bits: u64) -> Record {
 pub fn change(sequence: u32, counter: u16, block: Block, state: State) -> Record {
   Record { block_count: 4, boot: 1, counter, sequence, event: :change(block, state) }
 }
+
+pub fn trace_of(records: [Record]) -> List<u8> { records.flat_map(written => encode(written)) }

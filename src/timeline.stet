@@ -1,0 +1,96 @@
+// Works out what's known about the track at each moment of a trace.
+import ./continuity { Break }
+import ./record { Record, record_size }
+import ./scan
+import ./track { Block, BlockCount, Occupancy, State }
+
+// Measured from the first intact record.
+pub data Time { ms: Int, is_uncertain: Bool }
+
+// Where one record stands in the timeline.
+pub data Point { time: Time, sequence: u32, block_count: BlockCount }
+
+// A row holds from its own point until the next row's. Its occupancy is none if that's unknown.
+pub data Row { point: Point, occupancy: Occupancy?, cause: Cause }
+
+pub type Cause =
+  | snapshot
+  | change(block: Block, state: State)
+  | no_snapshot_yet
+  | last_record
+  | fault(Fault)
+
+pub type Fault = unreadable(offset: Size, size: Size) | cut_off(offset: Size) | broken(Break)
+
+// Returns none if the trace has no intact record.
+pub fn rows_of(trace: [u8]) -> List<Row>? {
+  first = try scan.next_record(trace, 0)
+  var timeline = Timeline.before(first.record)
+  if first.offset > 0 { timeline.lose_track(:unreadable(0, first.offset)) }
+  if first.record.event is :change(_, _) { timeline.add_row(:no_snapshot_yet) }
+  timeline.apply_latest()
+
+  var end = first.offset + record_size
+  while scan.next_record(trace, end) is some(found) {
+    if found.offset > end { timeline.lose_track(:unreadable(end, found.offset - end)) }
+    timeline.add(found.record)
+    end = found.offset + record_size
+  }
+
+  timeline.add_row(:last_record)
+  leftover = trace.size - end
+  if leftover >= record_size {
+    timeline.lose_track(:unreadable(end, leftover))
+  } else if leftover > 0 {
+    timeline.lose_track(:cut_off(end))
+  }
+
+  take timeline.rows
+}
+
+// `time` and `occupancy` are as of the latest record.
+type Timeline { rows: List<Row>, latest: Record, time: Time, occupancy: Occupancy? }
+
+// Starts at the first record, whose event has still to be applied.
+fn Timeline.before(first: Record) -> Timeline {
+  Timeline { rows: [], latest: first, time: Time { ms: 0, is_uncertain: false }, occupancy: none }
+}
+
+fn Timeline.add(edit self, next: Record) {
+  // This comes before the time moves on, so that the unknown stretch starts at the last good
+  // record.
+  if continuity.break_between(@latest, next) is some(found) {
+    @lose_track(:broken(found))
+    if found.loses_time() { @time.is_uncertain = true }
+  }
+
+  @time.ms += continuity.elapsed_ms(@latest, next)
+  @latest = next
+  @apply_latest()
+}
+
+fn Timeline.apply_latest(edit self) {
+  match @latest.event {
+    :snapshot(occupancy) => if @occupancy != occupancy {
+      @occupancy = occupancy
+      @add_row(:snapshot)
+    }
+    :change(block, state) => if @occupancy is some(known) {
+      @occupancy = known.changed(block, state)
+      @add_row(:change(block, state))
+    }
+  }
+}
+
+fn Timeline.lose_track(edit self, fault: Fault) {
+  @occupancy = none
+  @add_row(:fault(fault))
+}
+
+fn Timeline.add_row(edit self, cause: Cause) {
+  @rows.push(Row { point: @point(), occupancy: @occupancy, cause })
+}
+
+fn Timeline.point(self) -> Point {
+  Point { time: @time, sequence: @latest.sequence, block_count: @latest.block_count }
+}

@@ -1,0 +1,98 @@
+import ./controller { change, snapshot, trace_of }
+
+// Gives each row's time, with ~ if it's uncertain, and its blocks, with block 1 on the right.
+fn outline(trace: [u8]) -> Text {
+  rows = rows_of(trace) else return "nothing"
+  rows
+    .map(row => {
+      mark = if row.point.time.is_uncertain { "~" } else { "" }
+      blocks = row.occupancy.map(known => known.bits.to_radix(2, 4)) else "????"
+      "{mark}{row.point.time.ms} {blocks}"
+    })
+    .join(", ")
+}
+
+fn faults(trace: [u8]) -> List<Fault> {
+  rows = rows_of(trace) else return []
+  rows.filter_map(row => if row.cause is :fault(fault) { fault } else { none })
+}
+
+// A train moves from block 1 to block 3, as the counter rolls over.
+const ride: List<Record> = [
+  snapshot(10, 65_000, 0b0001),
+  change(11, 65_500, 2, :occupied),
+  change(12, 464, 1, :clear),
+  change(13, 964, 3, :occupied),
+  snapshot(14, 1464, 0b0110),
+  change(15, 1964, 2, :clear),
+  snapshot(16, 3464, 0b0100),
+]
+
+test "a whole trace has a row for each change, and one for its end" {
+  expect outline(trace_of(ride)) == "0 0001, 500 0011, 1000 0010, 1500 0110, 2500 0100, 4000 0100"
+  expect faults(trace_of(ride)).is_empty()
+}
+
+test "time runs on over many rollovers" {
+  records = List.filled_by(1001, i => snapshot(u32(i), u16.wrap(i * 2000), 0))
+  expect outline(trace_of(records)) == "0 0000, 2000000 0000"
+}
+
+test "a missing record makes all unknown from the record before it to the next snapshot" {
+  trace = trace_of(ride[..2]) + trace_of(ride[3..])
+  expect outline(trace) == "0 0001, 500 0011, 500 ????, 2000 0110, 2500 0100, 4000 0100"
+  expect faults(trace) == [:broken(:short_gap(continuity.Missing { first: 12, last: 12 }))]
+}
+
+test "so does a damaged record" {
+  var trace = trace_of(ride)
+  trace[each(48..72)] ^= 0x10
+  expect outline(trace) == "0 0001, 500 0011, 500 ????, 500 ????, 2000 0110, 2500 0100, 4000 0100"
+  expect faults(trace)[0] == :unreadable(48, 24)
+}
+
+test "so do stray bytes, even if no sequence number is missing" {
+  trace = concat([trace_of(ride[..2]), "x", trace_of(ride[2..])])
+  expect outline(trace) == "0 0001, 500 0011, 500 ????, 2000 0110, 2500 0100, 4000 0100"
+}
+
+test "nothing is known before the first snapshot" {
+  expect outline(trace_of(ride[1..])) == "0 ????, 1500 0110, 2000 0100, 3500 0100"
+  expect outline(trace_of(ride[1..3])) == "0 ????, 500 ????"
+  expect faults(trace_of(ride[1..])).is_empty()
+}
+
+test "damage before the first record and after the last" {
+  trace = concat(["abc", trace_of(ride[..2]), [u8(0xff); 24]])
+  expect outline(trace) == "0 ????, 0 0001, 500 0011, 500 0011, 500 ????"
+  expect faults(trace) == [:unreadable(0, 3), :unreadable(51, 24)]
+}
+
+test "a cut keeps all that came before it" {
+  trace = copy trace_of(ride)[..each(73..96)]
+  expect outline(trace) == "0 0001, 500 0011, 1000 0010, 1000 0010, 1000 ????"
+  expect faults(trace) == [:cut_off(72)]
+}
+
+test "times stay uncertain after a long gap, even past a snapshot or a short gap" {
+  trace = trace_of([
+    snapshot(0, 0, 0b0001),
+    snapshot(100, 700, 0b0010),
+    change(101, 800, 3, :occupied),
+    snapshot(103, 900, 0b0100),
+  ])
+  expect outline(trace) == "0 0001, 0 ????, ~700 0010, ~800 0110, ~800 ????, ~900 0100, ~900 0100"
+}
+
+test "time runs on across a restart" {
+  trace = trace_of([
+    snapshot(5, 9000, 0b0001),
+    snapshot(6, 10_000, 0b0001),
+    Record { ..snapshot(0, 40, 0b0001), boot: 2 },
+  ])
+  expect outline(trace) == "0 0001, 1000 ????, ~1040 0001, ~1040 0001"
+}
+
+test "there's no timeline without an intact record" {
+  expect outline(trace_of(ride)[..each(0..24)]) == "nothing"
+}
