@@ -1,0 +1,108 @@
+// Lays the timeline out as text. Time runs down the page, and each block has a column.
+import ./continuity { Break, Missing }
+import ./timeline { Cause, Fault, Row, Time }
+import ./track { Block, BlockCount, Occupancy }
+
+const legend = """
+  # occupied   . clear   ? unknown   ~ uncertain time
+  Each row holds until the next. Times count from the first intact record.
+
+  """
+
+data Widths { time: Int, sequence: Int }
+
+pub fn write<E>(rows: [Row], add: fn([u8]) fails E) {
+  widths = widths_for(rows)
+  add(legend)
+  for index, row in rows {
+    if index == 0 or row.point.block_count != rows[index - 1].point.block_count {
+      add("\n{heading(row.point.block_count, widths)}\n")
+    }
+
+    add("{row_text(row, widths)}\n")
+  }
+}
+
+fn widths_for(rows: [Row]) -> Widths {
+  var time = "time".size, sequence = "record".size
+  for row in rows {
+    time = max(time, time_text(row.point.time).size)
+    sequence = max(sequence, "{row.point.sequence}".size)
+  }
+
+  Widths { time, sequence }
+}
+
+fn heading(block_count: BlockCount, widths: Widths) -> Text {
+  columns("time", "record", block_columns(block_count, block => "{block}"), widths)
+}
+
+fn row_text(row: Row, widths: Widths) -> Text {
+  blocks = block_columns(row.point.block_count, block => symbol(row.occupancy, block))
+  start = columns(time_text(row.point.time), "{row.point.sequence}", blocks, widths)
+  "{start}  {cause_text(row.cause)}"
+}
+
+fn columns(time: Str, sequence: Str, blocks: Str, widths: Widths) -> Text {
+  "{time.pad_start(widths.time)}  {sequence.pad_start(widths.sequence)} {blocks}"
+}
+
+fn block_columns(block_count: BlockCount, cell: fn(Block) -> Text) -> Text {
+  width = 1 + "{block_count}".size
+  var text = ""
+  for block in 1..=block_count { text.add(cell(block).pad_start(width)) }
+  text
+}
+
+fn symbol(occupancy: Occupancy?, block: Block) -> Text {
+  known = occupancy else return "?"
+  match known.state(block) {
+    :occupied => "#"
+    :clear => "."
+  }
+}
+
+// As in 1:02:03.456. The hours have no limit.
+fn time_text(time: Time) -> Text {
+  mark = if time.is_uncertain { "~" } else { "" }
+  seconds = time.ms / 1000
+  clock = "{seconds / 3600}:{(seconds / 60 % 60).zero_pad(2)}:{(seconds % 60).zero_pad(2)}"
+  "{mark}{clock}.{(time.ms % 1000).zero_pad(3)}"
+}
+
+fn cause_text(cause: Cause) -> Text {
+  match cause {
+    :snapshot => "snapshot"
+    :change(block, state) => "block {block} {state.name}"
+    :no_snapshot_yet => "no snapshot yet"
+    :last_record => "last intact record"
+    :fault(fault) => fault_text(fault)
+  }
+}
+
+fn fault_text(fault: Fault) -> Text {
+  match fault {
+    :unreadable(offset, size) => "{size.with_noun("unreadable byte")} at offset {offset}"
+    :cut_off(offset) => "the file is cut off in the record at offset {offset}"
+    :broken(found) => {
+      warning = if found.loses_time() { ", so later times are uncertain" } else { "" }
+      "{break_text(found)}{warning}"
+    }
+  }
+}
+
+fn break_text(found: Break) -> Text {
+  match found {
+    :short_gap(missing) => missing_text(missing)
+    :long_gap(missing) => "{missing_text(missing)} and could hide a rollover"
+    :overdue => "the next record is overdue"
+    :out_of_order => "the next record is repeated or out of order"
+    :restarted => "the controller restarted"
+    :block_count_changed => "the number of blocks changed"
+  }
+}
+
+fn missing_text(missing: Missing) -> Text {
+  if missing.first == missing.last { return "record {missing.first} is missing" }
+  "records {missing.first} to {missing.last} are missing"
+}
