@@ -84,6 +84,7 @@ fn fault_text(fault: Fault) -> Text {
   match fault {
     :unreadable(offset, size) => "{size.with_noun("unreadable byte")} at offset {offset}"
     :cut_off(offset) => "the file is cut off in the record at offset {offset}"
+    :contradicted(sequence) => "record {sequence} shows that a change went unrecorded"
     :broken(found) => {
       warning = if found.loses_time() { ", so later times are uncertain" } else { "" }
       "{break_text(found)}{warning}"

@@ -1,6 +1,6 @@
 // Works out what's known about the track at each moment of a trace.
 import ./continuity { Break }
-import ./record { Record, record_size }
+import ./record { Event, Record, record_size }
 import ./scan
 import ./track { Block, BlockCount, Occupancy, State }
 
@@ -20,7 +20,11 @@ pub type Cause =
   | last_record
   | fault(Fault)
 
-pub type Fault = unreadable(offset: Size, size: Size) | cut_off(offset: Size) | broken(Break)
+pub type Fault =
+  | unreadable(offset: Size, size: Size)
+  | cut_off(offset: Size)
+  | broken(Break)
+  | contradicted(sequence: u32)  // That record doesn't fit the ones before it.
 
 // Returns none if the trace has no intact record.
 pub fn rows_of(trace: [u8]) -> List<Row>? {
@@ -48,20 +52,24 @@ pub fn rows_of(trace: [u8]) -> List<Row>? {
   take timeline.rows
 }
 
-// `time` and `occupancy` are as of the latest record.
-type Timeline { rows: List<Row>, latest: Record, time: Time, occupancy: Occupancy? }
+// `time` and `known` are as of the latest record.
+type Timeline { rows: List<Row>, latest: Record, time: Time, known: Known? }
+
+// The occupancy, and the last snapshot, which it rests on. The rows up to that one are settled.
+type Known { occupancy: Occupancy, snapshot: Point, settled_rows: Size }
 
 // Starts at the first record, whose event has still to be applied.
 fn Timeline.before(first: Record) -> Timeline {
-  Timeline { rows: [], latest: first, time: Time { ms: 0, is_uncertain: false }, occupancy: none }
+  Timeline { rows: [], latest: first, time: Time { ms: 0, is_uncertain: false }, known: none }
 }
 
 fn Timeline.add(edit self, next: Record) {
-  // This comes before the time moves on, so that the unknown stretch starts at the last good
-  // record.
+  // Faults come before the time moves on, so that they're dated from the last trustworthy record.
   if continuity.break_between(@latest, next) is some(found) {
     @lose_track(:broken(found))
     if found.loses_time() { @time.is_uncertain = true }
+  } else if @known is some(known) and contradicts(next.event, known.occupancy) {
+    @retract_to(known, next.sequence)
   }
 
   @time.ms += continuity.elapsed_ms(@latest, next)
@@ -69,26 +77,46 @@ fn Timeline.add(edit self, next: Record) {
   @apply_latest()
 }
 
+// Whether the event shows that some change was never recorded.
+fn contradicts(event: Event, occupancy: Occupancy) -> Bool {
+  match event {
+    :snapshot(reported) => reported != occupancy
+    :change(block, state) => occupancy.state(block) == state
+  }
+}
+
+// An unrecorded change could have come at any time since the last snapshot, so no row since then
+// can be trusted.
+fn Timeline.retract_to(edit self, known: Known, contradicted_by: u32) {
+  @known = none
+  @rows.truncate(known.settled_rows)
+  cause = Cause.fault(:contradicted(contradicted_by))
+  @rows.push(Row { point: known.snapshot, occupancy: none, cause })
+}
+
 fn Timeline.apply_latest(edit self) {
   match @latest.event {
-    :snapshot(occupancy) => if @occupancy != occupancy {
-      @occupancy = occupancy
-      @add_row(:snapshot)
+    :snapshot(occupancy) => {
+      if @known is none {
+        @rows.push(Row { point: @point(), occupancy, cause: :snapshot })
+      }
+
+      @known = Known { occupancy, snapshot: @point(), settled_rows: @rows.size }
     }
-    :change(block, state) => if @occupancy is some(known) {
-      @occupancy = known.changed(block, state)
+    :change(block, state) => if edit @known is some(known) {
+      known.occupancy = known.occupancy.changed(block, state)
       @add_row(:change(block, state))
     }
   }
 }
 
 fn Timeline.lose_track(edit self, fault: Fault) {
-  @occupancy = none
+  @known = none
   @add_row(:fault(fault))
 }
 
 fn Timeline.add_row(edit self, cause: Cause) {
-  @rows.push(Row { point: @point(), occupancy: @occupancy, cause })
+  @rows.push(Row { point: @point(), occupancy: @known?.occupancy, cause })
 }
 
 fn Timeline.point(self) -> Point {

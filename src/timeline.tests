@@ -96,3 +96,17 @@ test "time runs on across a restart" {
 test "there's no timeline without an intact record" {
   expect outline(trace_of(ride)[..each(0..24)]) == "nothing"
 }
+
+test "a snapshot that contradicts the changes makes all unknown since the snapshot before" {
+  trace = trace_of(ride[..6]) + trace_of([snapshot(16, 3464, 0b1100)])
+  expect outline(trace) == "0 0001, 500 0011, 1000 0010, 1500 0110, 2000 ????, 4000 1100, 4000 1100"
+  expect faults(trace) == [:contradicted(16)]
+}
+
+test "so does a change to the state that a block is already in" {
+  var records = copy ride
+  records[2] = change(12, 464, 2, :occupied)
+  trace = trace_of(records)
+  expect outline(trace) == "0 0001, 0 ????, 2000 0110, 2500 0100, 4000 0100"
+  expect faults(trace) == [:contradicted(12)]
+}
