@@ -34,14 +34,21 @@ pub fn rows_of(trace: [u8]) -> List<Row>? {
   if first.record.event is :change(_, _) { timeline.add_row(:no_snapshot_yet) }
   timeline.apply_latest()
 
-  var end = first.offset + record_size
-  while scan.next_record(trace, end) is some(found) {
-    if found.offset > end { timeline.lose_track(:unreadable(end, found.offset - end)) }
+  // Each search starts inside the last record. If that lost its last byte, it may have been
+  // completed by an equal byte of the next one, and then the two overlap.
+  var start = first.offset
+  while scan.next_record(trace, start + 1) is some(found) {
+    skipped = found.offset - (start + record_size)
+    if skipped > 0 {
+      timeline.lose_track(:unreadable(start + record_size, skipped))
+    }
+
     timeline.add(found.record)
-    end = found.offset + record_size
+    start = found.offset
   }
 
   timeline.add_row(:last_record)
+  end = start + record_size
   leftover = trace.size - end
   if leftover >= record_size {
     timeline.lose_track(:unreadable(end, leftover))

@@ -110,3 +110,14 @@ test "so does a change to the state that a block is already in" {
   expect outline(trace) == "0 0001, 0 ????, 2000 0110, 2500 0100, 4000 0100"
   expect faults(trace) == [:contradicted(12)]
 }
+
+test "a record that lost a last byte of R doesn't hide the next record" {
+  overlapped = trace_of([change(2, 68, 1, :clear)])
+  expect overlapped[23] == 'R'
+  trace = concat([
+    trace_of([snapshot(1, 0, 0b0001)]),
+    overlapped[..23],
+    trace_of([change(3, 2000, 2, :occupied)]),
+  ])
+  expect outline(trace) == "0 0001, 68 0000, 2000 0010, 2000 0010"
+}
