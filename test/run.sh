@@ -1,6 +1,7 @@
 #!/bin/sh
 # Tests the output and exit codes of the built program, $PROGRAM. It runs in an empty folder.
-set -eu
+set -e
+set -u
 
 # Runs a command, saves what it prints in the files out and err, and checks its exit code.
 expect_exit() {
@@ -17,6 +18,24 @@ expect_exit() {
 expect_text() {
   grep -qF -- "$2" "$1" || { echo "expected '$2' in $1, but got: $(cat "$1")"; exit 1; }
 }
+
+samples=$(dirname "$0")/../samples
+
+expect_exit 0 "$PROGRAM" "$samples/whole.trace"
+diff "$samples/whole.txt" out
+
+for name in missing damaged long-gap restart cut-off; do
+  expect_exit 1 "$PROGRAM" "$samples/$name.trace"
+  diff "$samples/$name.txt" out
+done
+
+cat "$samples/whole.trace" | "$PROGRAM" > out
+diff "$samples/whole.txt" out
+
+if [ -e /dev/full ]; then
+  expect_exit 3 sh -c '"$PROGRAM" "$1" > /dev/full' sh "$samples/whole.trace"
+  expect_text err 'the timeline is incomplete'
+fi
 
 printf 'not a trace' > in
 expect_exit 2 "$PROGRAM" in
