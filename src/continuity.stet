@@ -47,3 +47,28 @@ pub fn Break.loses_time(self) -> Bool {
     :long_gap(_) | :overdue | :out_of_order | :restarted | :block_count_changed => true
   }
 }
+
+// Takes any two records that a working controller wrote in one boot, `steps` records and
+// `really_ms` apart. The numbers here are FORMAT.md's, and not this module's constants.
+pub proof fn gaps_are_judged_rightly(earlier: Record, later: Record, steps: Int, really_ms: Int) {
+  require later.boot == earlier.boot, later.block_count == earlier.block_count
+  require 1 <= steps < 1 << 31, later.sequence == (earlier.sequence + steps) % (1 << 32)
+  require 0 <= really_ms <= steps * 2000, later.counter == (earlier.counter + really_ms) % 65_536
+
+  // Every gap is noticed, and none is made up.
+  claim (break_between(earlier, later) is none) == (steps == 1)
+
+  // The time is called lost just when the gap could have been a rollover longer or shorter.
+  spec is_lost = break_between(earlier, later) is some(found) and found.loses_time()
+  claim is_lost == (really_ms >= 65_536 or really_ms + 65_536 <= steps * 2000)
+
+  // Otherwise it's exact, and even a lost time is only short by whole rollovers.
+  claim if not is_lost { elapsed_ms(earlier, later) == really_ms }
+  claim elapsed_ms(earlier, later) == really_ms % 65_536
+}
+
+pub proof fn a_restart_loses_time(earlier: Record, later: Record) {
+  require later.boot != earlier.boot
+
+  claim break_between(earlier, later) is some(found) and found.loses_time()
+}

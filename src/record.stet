@@ -12,7 +12,6 @@ pub data Record { block_count: BlockCount, boot: u16, counter: u16, sequence: u3
 // Returns none if the record is damaged.
 pub fn decode(bytes: [u8]) -> Record? {
   require bytes.size == record_size
-  claim if result is not none { has_right_checksum(bytes) }
 
   if bytes[0] != 'R' or bytes[1] != 'T' or not has_right_checksum(bytes) { return none }
   block_count = try BlockCount.of(bytes[3])
@@ -50,5 +49,19 @@ fn decode_change(payload: [u8], block_count: BlockCount) -> Event? {
     0 => :change(block, :clear)
     1 => :change(block, :occupied)
     else => none
+  }
+}
+
+pub proof fn a_changed_byte_is_noticed(bytes: [u8], damaged: [u8], at: Int) {
+  require bytes.size == 24, damaged.size == 24, 0 <= at < 24
+  require damaged[at] != bytes[at], damaged == bytes.with_item_at(at, damaged[at])
+
+  claim if decode(bytes) is not none { decode(damaged) is none }
+
+  if at < checksum_offset {
+    crc.crc32_shows_change(0, bytes[..checksum_offset], at, damaged[at])
+    prove damaged[..checksum_offset] == bytes[..checksum_offset].with_item_at(at, damaged[at])
+  } else {
+    prove damaged[..checksum_offset] == bytes[..checksum_offset]
   }
 }
