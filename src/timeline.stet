@@ -28,10 +28,13 @@ pub type Fault =
 
 // Returns none if the trace has no intact record.
 pub fn rows_of(trace: [u8]) -> List<Row>? {
+  claim if result is some(rows) { is_sound(rows) }
+  claim (result is none) == (scan.next_record(trace, 0) is none)
+
   first = try scan.next_record(trace, 0)
   var timeline = Timeline.before(first.record)
   if first.offset > 0 { timeline.lose_track(:unreadable(0, first.offset)) }
-  if first.record.event is :change(_, _) { timeline.add_row(:no_snapshot_yet) }
+  if first.record.event is :change(_, _) { timeline.remark(:no_snapshot_yet) }
   timeline.apply_latest()
 
   // Each search starts inside the last record. If that lost its last byte, it may have been
@@ -47,7 +50,7 @@ pub fn rows_of(trace: [u8]) -> List<Row>? {
     start = found.offset
   }
 
-  timeline.add_row(:last_record)
+  timeline.remark(:last_record)
   end = start + record_size
   leftover = trace.size - end
   if leftover >= record_size {
@@ -59,8 +62,34 @@ pub fn rows_of(trace: [u8]) -> List<Row>? {
   take timeline.rows
 }
 
+spec fn is_sound(rows: [Row]) -> Bool {
+  (every row in rows {
+    if row.cause is :fault(_) { row.occupancy is none }
+  }) and (every i in 1..rows.size { may_follow(rows[i - 1], rows[i]) })
+}
+
+// Only a snapshot ends an unknown stretch.
+spec fn may_follow(earlier: Row, later: Row) -> Bool {
+  runs_forward(earlier.point.time, later.point.time)
+    and (earlier.occupancy is not none or later.occupancy is none or later.cause is :snapshot)
+}
+
+// Time doesn't go back, and once it's uncertain it stays so.
+spec fn runs_forward(earlier: Time, later: Time) -> Bool {
+  earlier.ms <= later.ms and (later.is_uncertain or not earlier.is_uncertain)
+}
+
 // `time` and `known` are as of the latest record.
 type Timeline { rows: List<Row>, latest: Record, time: Time, known: Known? }
+  claim is_sound(@rows)
+  claim if @rows.last() is some(row) {
+    runs_forward(row.point.time, @time) and row.occupancy == @known?.occupancy
+  }
+  claim if @known is some(known) {
+    1 <= known.settled_rows <= @rows.size
+      and runs_forward(@rows[known.settled_rows - 1].point.time, known.snapshot.time)
+      and runs_forward(known.snapshot.time, @time)
+  }
 
 // The occupancy, and the last snapshot, which it rests on. The rows up to that one are settled.
 type Known { occupancy: Occupancy, snapshot: Point, settled_rows: Size }
@@ -71,6 +100,33 @@ fn Timeline.before(first: Record) -> Timeline {
 }
 
 fn Timeline.add(edit self, next: Record) {
+  spec gap = continuity.break_between(old @latest, next)
+
+  // After a break, the rows so far stand, and all is unknown from the record before it.
+  claim if gap is not none {
+    @rows.size > (old @rows).size
+      and @rows[..(old @rows).size] == old @rows
+      and @rows[(old @rows).size].point == (old self).point()
+      and @rows[(old @rows).size].occupancy is none
+  }
+
+  // A snapshot is always shown. A change is only shown if nothing was unknown or lost before it.
+  claim @known?.occupancy == match next.event {
+    :snapshot(reported) => reported
+    :change(block, state) => if gap is none
+        and old @known is some(known)
+        and known.occupancy.state(block) != state {
+      known.occupancy.changed(block, state)
+    } else {
+      none
+    }
+  }
+
+  claim @latest == next
+  claim @time.ms == old @time.ms + continuity.elapsed_ms(old @latest, next)
+  claim @time.is_uncertain
+    == (old @time.is_uncertain or (gap is some(found) and found.loses_time()))
+
   // Faults come before the time moves on, so that they're dated from the last trustworthy record.
   if continuity.break_between(@latest, next) is some(found) {
     @lose_track(:broken(found))
@@ -95,6 +151,8 @@ fn contradicts(event: Event, occupancy: Occupancy) -> Bool {
 // An unrecorded change could have come at any time since the last snapshot, so no row since then
 // can be trusted.
 fn Timeline.retract_to(edit self, known: Known, contradicted_by: u32) {
+  proved require @known == known
+
   @known = none
   @rows.truncate(known.settled_rows)
   cause = Cause.fault(:contradicted(contradicted_by))
@@ -102,27 +160,30 @@ fn Timeline.retract_to(edit self, known: Known, contradicted_by: u32) {
 }
 
 fn Timeline.apply_latest(edit self) {
+  proved require if @known is some(known) { not contradicts(@latest.event, known.occupancy) }
+
+  point = @point()
   match @latest.event {
     :snapshot(occupancy) => {
-      if @known is none {
-        @rows.push(Row { point: @point(), occupancy, cause: :snapshot })
-      }
-
-      @known = Known { occupancy, snapshot: @point(), settled_rows: @rows.size }
+      if @known is none { @rows.push(Row { point, occupancy, cause: :snapshot }) }
+      @known = Known { occupancy, snapshot: point, settled_rows: @rows.size }
     }
     :change(block, state) => if edit @known is some(known) {
       known.occupancy = known.occupancy.changed(block, state)
-      @add_row(:change(block, state))
+      @rows.push(Row { point, occupancy: known.occupancy, cause: :change(block, state) })
     }
   }
 }
 
 fn Timeline.lose_track(edit self, fault: Fault) {
+  @rows.push(Row { point: @point(), occupancy: none, cause: :fault(fault) })
   @known = none
-  @add_row(:fault(fault))
 }
 
-fn Timeline.add_row(edit self, cause: Cause) {
+// Adds a row that changes nothing.
+fn Timeline.remark(edit self, cause: Cause) {
+  proved require cause is :no_snapshot_yet | :last_record
+
   @rows.push(Row { point: @point(), occupancy: @known?.occupancy, cause })
 }
 
