@@ -1,6 +1,8 @@
 // ridetrace [FILE]
 //
 // Prints a ride controller's binary trace as a timeline of which blocks were occupied.
+must only panic explicitly
+
 import cli
 import io
 import ./report

@@ -63,9 +63,13 @@ pub fn rows_of(trace: [u8]) -> List<Row>? {
 }
 
 spec fn is_sound(rows: [Row]) -> Bool {
-  (every row in rows {
+  faults_are_unknown(rows) and every i in 1..rows.size { may_follow(rows[i - 1], rows[i]) }
+}
+
+spec fn faults_are_unknown(rows: [Row]) -> Bool {
+  every row in rows {
     if row.cause is :fault(_) { row.occupancy is none }
-  }) and (every i in 1..rows.size { may_follow(rows[i - 1], rows[i]) })
+  }
 }
 
 // Only a snapshot ends an unknown stretch.
@@ -135,7 +139,8 @@ fn Timeline.add(edit self, next: Record) {
     @retract_to(known, next.sequence)
   }
 
-  @time.ms += continuity.elapsed_ms(@latest, next)
+  elapsed = continuity.elapsed_ms(@latest, next)
+  @time.ms = @time.ms.checked_add(elapsed) else panic("a trace covers under 292 million years")
   @latest = next
   @apply_latest()
 }
