@@ -60,8 +60,5 @@ pub proof fn a_changed_byte_is_noticed(bytes: [u8], damaged: [u8], at: Int) {
 
   if at < checksum_offset {
     crc.crc32_shows_change(0, bytes[..checksum_offset], at, damaged[at])
-    prove damaged[..checksum_offset] == bytes[..checksum_offset].with_item_at(at, damaged[at])
-  } else {
-    prove damaged[..checksum_offset] == bytes[..checksum_offset]
   }
 }

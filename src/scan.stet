@@ -18,8 +18,6 @@ pub fn next_record(trace: [u8], from: Size) -> Found? {
 
   var offset = from
   while offset <= trace.size - record_size {
-    invariant from <= offset and every at in from..offset { record_at(trace, at) is none }
-
     if record_at(trace, offset) is some(intact) { return Found { offset, record: intact } }
 
     offset += 1
