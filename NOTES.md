@@ -2,6 +2,7 @@
 
 ## Open questions
 - **Should an intact change show while occupancy is unknown?** It's a fact about one block, and an investigator might want it. But the spec says that every block shows as unknown until the next snapshot, so such changes aren't printed.
+- **Can a real controller promise a record every 2 seconds?** The spec doesn't say how to tell whether a gap could hide a rollover, so FORMAT.md asks for that promise. If a controller stalls for a whole rollover and then goes on with the next sequence number, nothing in the trace shows it.
 
 ## Rules that must always hold
 1. A block is never shown as occupied or clear on a guess.
@@ -10,3 +11,14 @@
 4. A time that isn't marked uncertain is right. Once a gap could have hidden a whole rollover, every later time is marked.
 5. A file that's cut off still shows everything before the cut.
 6. Damage doesn't hide the intact records after it, and no file crashes the program.
+
+## Other rules
+- Blocks are unknown before the first snapshot. That isn't a fault.
+- A snapshot only gets a row if it ends an unknown stretch or starts the timeline.
+- Stray bytes count as a damaged record, even if no sequence number is missing.
+- A record contradicts the ones before it if it's a snapshot that differs from them, or a change to the state that its block is already in. The unrecorded change could have come at any time since the snapshot before, so all is unknown from that snapshot on, and the changes since it aren't printed.
+- These are treated like a gap that could hide a rollover: a restart, a record that's repeated or out of order, one that comes later than the controller promises, and a new number of blocks. Their uncertain times may be too long as well as too short. Records are never reordered.
+- A sequence number that's 2³¹ or more ahead counts as out of order.
+- After a restart, time goes on from the last record by the new counter's value. The time that the controller was off is left out.
+- A new number of blocks gets a new heading.
+- A cut exactly between two records looks like the end of the trace, and isn't a fault. The timeline says nothing about the time after its last row.
