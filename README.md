@@ -27,7 +27,7 @@ With no file, or `-`, it reads standard input. Time runs down the page, and each
 | Exit code | Meaning |
 |-|-|
 | 0 | The timeline was printed, and no fault was found. |
-| 1 | It was printed, and marks a gap, damage or a cut. |
+| 1 | It was printed, and marks a fault: a gap, damage, a cut, a restart, or a record that doesn't fit the ones before it. |
 | 2 | Nothing was printed: a wrong option, an unreadable file, or no intact record. |
 | 3 | The output couldn't be written. |
 
