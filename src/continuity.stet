@@ -67,8 +67,36 @@ pub proof fn gaps_are_judged_rightly(earlier: Record, later: Record, steps: Int,
   claim elapsed_ms(earlier, later) == really_ms % 65_536
 }
 
-pub proof fn a_restart_loses_time(earlier: Record, later: Record) {
+// The later record was written `running_ms` after the controller started again.
+pub proof fn a_restart_loses_time(earlier: Record, later: Record, running_ms: Int) {
   require later.boot != earlier.boot
+  require running_ms >= 0, later.counter == running_ms % 65_536
 
-  claim break_between(earlier, later) is some(found) and found.loses_time()
+  claim break_between(earlier, later) == :restarted and Break.restarted.loses_time()
+
+  // Time goes on by the new counter, so it's never more than really passed.
+  claim elapsed_ms(earlier, later) == running_ms % 65_536
+}
+
+// Takes any two records at all, whatever the controller that wrote them was doing.
+pub proof fn odd_records_lose_time(earlier: Record, later: Record) {
+  spec steps = (Int(later.sequence) - earlier.sequence).floor_mod(1 << 32)
+  spec least_ms = (Int(later.counter) - earlier.counter).floor_mod(65_536)
+  spec is_odd = later.boot != earlier.boot
+    or later.block_count != earlier.block_count
+    or steps == 0
+    or steps >= 1 << 31
+    or least_ms > steps * 2000
+
+  claim if is_odd {
+    break_between(earlier, later) is some(found) and found.loses_time()
+  }
+
+  claim (break_between(earlier, later) is none) == (not is_odd and steps == 1)
+
+  // A gap names just the records between the two.
+  claim if break_between(earlier, later) is some(:short_gap(missing) | :long_gap(missing)) {
+    missing.first == (earlier.sequence + 1) % (1 << 32)
+      and missing.last == (earlier.sequence + steps - 1) % (1 << 32)
+  }
 }

@@ -38,6 +38,11 @@ test "a restart is noticed even if the sequence numbers line up" {
   expect elapsed_ms(at(7, 100), later) == 300
 }
 
+test "after a restart, the whole of the new counter has passed" {
+  counter: u16 = each(0, 4096, 50_000, 65_535)
+  expect elapsed_ms(at(7, each(0, 60_000)), Record { ..at(0, counter), boot: 2 }) == counter
+}
+
 test "a different number of blocks" {
   expect break_between(at(7, 100), Record { ..at(8, 300), block_count: 5 }) == :block_count_changed
 }
