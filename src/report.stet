@@ -55,6 +55,11 @@ fn block_columns(block_count: BlockCount, cell: fn(Block) -> Text) -> Text {
 }
 
 fn symbol(occupancy: Occupancy?, block: Block) -> Text {
+  claim result == match occupancy {
+    none => "?"
+    some(known) => if known.bits & (1 << (block - 1)) == 0 { "." } else { "#" }
+  }
+
   known = occupancy else return "?"
   match known.state(block) {
     :occupied => "#"

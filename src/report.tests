@@ -2,11 +2,94 @@ import ./controller { change, snapshot, trace_of }
 import ./record { Record }
 
 // Returns what follows the legend.
-fn table_of(records: [Record]) -> Text {
-  rows = timeline.rows_of(trace_of(records)) else panic("a test gives some records")
+fn printed(rows: [Row]) -> Text {
   var output = List<u8>()
   write(rows, piece => output.extend(piece))
   output.utf8_lossy().trim_prefix(legend).trim_prefix("\n")
+}
+
+fn table_of(records: [Record]) -> Text {
+  printed(timeline.rows_of(trace_of(records)) else panic("a test gives some records"))
+}
+
+fn number_in(digits: Str) -> Int { digits.parse_digits(10) else panic("{digits} is a number") }
+
+fn read_time(text: Str) -> Time {
+  [hours, minutes, rest] = text.trim_prefix("~").split(':').list() else panic("{text} is a time")
+  [seconds, ms] = rest.split('.').list() else panic("{text} has milliseconds")
+  expect (minutes.size, seconds.size, ms.size) == (2, 2, 3)
+  expect number_in(minutes) < 60 and number_in(seconds) < 60
+  Time {
+    ms: ((number_in(hours) * 60 + number_in(minutes)) * 60 + number_in(seconds)) * 1000
+      + number_in(ms),
+    is_uncertain: text.starts_with("~"),
+  }
+}
+
+// Where each word of the line ends, which is how the columns are lined up.
+fn word_ends(line: Str) -> List<Int> {
+  var ends = List<Int>()
+  for at, byte in line.bytes {
+    if byte != ' ' and (line.get(at + 1) else ' ') == ' ' { ends.push(at) }
+  }
+
+  ends
+}
+
+// Reads the printed table as a technician would, by the heading that's above each row.
+fn expect_reads_back(rows: [Row]) {
+  text = printed(rows)
+  var heading_line = "", rows_read = 0
+  for line in text.lines() {
+    if line.is_empty() { continue }
+    if line.trim().starts_with("time") {
+      heading_line = line
+      continue
+    }
+
+    row = rows[rows_read]
+    count = row.point.block_count
+    words = line.words().list()
+    expect heading_line.words().list().join(" ")
+      == "time record {List.filled_by(count, i => "{i + 1}").join(" ")}"
+    expect word_ends(line)[..count + 2] == word_ends(heading_line)
+    expect read_time(words[0]) == row.point.time
+    expect number_in(words[1]) == row.point.sequence
+
+    // The lowest bit comes first.
+    digits = row.occupancy.map(known => known.bits.to_radix(2, 64)) else "?".repeat(64)
+    marks = digits.replace("1", "#").replace("0", ".").bytes.reversed()
+    expect words[2..count + 2].join("").bytes == marks[..count]
+    expect words[count + 2..].join(" ") == cause_text(row.cause)
+    if row.cause is :change(block, state) {
+      expect line.ends_with("  block {block} {if state is :clear { "clear" } else { "occupied" }}")
+    }
+
+    rows_read += 1
+  }
+
+  expect rows_read == rows.size
+}
+
+type NonNegativeRow = Row where it.point.time.ms >= 0
+
+test "any rows read back from the printed table" (rows: List<NonNegativeRow>) {
+  expect_reads_back(rows.map(row => row))
+}
+
+test "each block of each size of ride has its own column" {
+  block_count = each(1..=64)
+  var rows = List<Row>()
+  for block in 1..=block_count {
+    time = Time { ms: block * 7_654_321, is_uncertain: block > 40 }
+    point = timeline.Point { time, sequence: u32(block * 67_000_000), block_count }
+    bit = u64(1) << (block - 1)
+    rows.push(Row { point, occupancy: Occupancy { bits: bit }, cause: :change(block, :occupied) })
+    rows.push(Row { point, occupancy: Occupancy { bits: ~bit }, cause: :change(block, :clear) })
+    rows.push(Row { point, occupancy: none, cause: :fault(:contradicted(9)) })
+  }
+
+  expect_reads_back(rows)
 }
 
 test "times are exact to the millisecond" {
