@@ -1,15 +1,19 @@
 // Runs a made-up ride, spoils its trace, and compares the timeline with what really happened. The
 // expected rows come from the spec and the ride's true clock, and not from the records.
-import ./controller { change, encode, snapshot }
-import ./timeline
+import ./controller { encode }
+import ./record { Event, Record }
+import ./timeline { Point, Time }
+import ./track { Block, BlockCount, Occupancy }
 
 type Pause = Int where 0 <= it <= 2000
-type SmallBlock = Int where 1 <= it <= 4
+type Stall = Int where 2000 < it < 65_536
 type BytePosition = Int where 0 <= it < 24
 type BitMask = u8 where it > 0
 type BurstSize = Int where 1 <= it <= 80  // 33 records can hide a rollover.
+type StraySize = Int where 1 <= it <= 5000
 
-type Action = take_snapshot | toggle(SmallBlock)
+// A block that the ride doesn't have stands for one that it has.
+type Action = take_snapshot | toggle(Block)
 
 // What becomes of a record on its way to the file.
 type Fate = kept | lost | flipped(BytePosition, BitMask) | shortened(BytePosition)
@@ -19,46 +23,82 @@ type Step =
   | intact(Pause, Action)  // Makes long unbroken runs likelier.
   | quiet(BurstSize)       // Snapshots, as far apart as they may be
   | outage(BurstSize, Pause)
+  | stray(StraySize, u8)
+  | echo(back: BurstSize)  // An earlier record arrives, again or late.
+  | unrecorded(Block)      // A block changes, and the controller writes nothing.
+  | stall(Stall)           // The controller is silent for longer than it promises.
+  | restart(running_ms: u32, sequence: u32, BlockCount)
+  | resize(BlockCount)
 
-// The truth about one record. It was written as `bytes`, and what's left of it begins at `start`.
-data Fact { ms: Int, sequence: u32, bits: u64, is_snapshot: Bool, bytes: List<u8>, start: Int }
+// The truth about one record.
+data Fact {
+  number: Int,  // How many the controller wrote before it
+  boot: u16,
+  ms: Int,  // Since the controller started
+  sequence: u32,
+  block_count: BlockCount,
+  bits: u64,  // The occupancy, apart from changes that have gone unrecorded
+  event: Event,
+  shows_unrecorded_change: Bool,
+  bytes: List<u8>,
+}
 
-fn Fact.is_intact_in(self, trace: [u8]) -> Bool {
-  @start <= trace.size and trace[@start..].starts_with(@bytes)
+// What's left of a record begins at `start` in the file.
+data Arrival { fact: Fact, start: Int }
+
+fn Arrival.is_intact_in(self, trace: [u8]) -> Bool {
+  @start <= trace.size and trace[@start..].starts_with(@fact.bytes)
 }
 
 type Ride {
+  block_count: BlockCount,
   sequence: u32,
-  first_counter: u16,
-  ms: Int = 0,
+  ms: Int,
+  boot: u16 = 1,
   bits: u64 = 0,
+  unrecorded: u64 = 0,  // The blocks that aren't as the records say
+  has_stalled: Bool = false,
   facts: List<Fact> = [],
+  arrivals: List<Arrival> = [],
   trace: List<u8> = [],
 }
+
+fn Ride.block_for(self, block: Block) -> Block { (block - 1) % @block_count + 1 }
+fn Ride.bit_for(self, block: Block) -> u64 { u64(1) << (@block_for(block) - 1) }
 
 fn Ride.write(edit self, pause: Pause, action: Action, fate: Fate) {
   @ms += pause
   @sequence +%= 1
-  counter = u16.wrap(@ms + @first_counter)
-  var bytes = match action {
-    :take_snapshot => encode(snapshot(@sequence, counter, @bits))
+  (event, reported): (Event, u64) = match action {
+    :take_snapshot => (:snapshot(Occupancy { bits: @bits }), u64.max_value())
     :toggle(block) => {
-      bit = u64(1) << (block - 1)
+      bit = @bit_for(block)
       @bits ^= bit
-      encode(change(@sequence, counter, block, if @bits & bit == 0 { :clear } else { :occupied }))
+      (:change(@block_for(block), if @bits & bit == 0 { :clear } else { :occupied }), bit)
     }
   }
 
-  is_snapshot = action is :take_snapshot
-  @facts.push(Fact {
+  shows_unrecorded_change = @unrecorded & reported != 0
+  @unrecorded &= ~reported
+  (boot, sequence, block_count) = (@boot, @sequence, @block_count)
+  fact = Fact {
+    number: @facts.size,
+    boot,
     ms: @ms,
-    sequence: @sequence,
-    bits: @bits,
-    is_snapshot,
-    bytes,
-    start: @trace.size,
-  })
+    sequence,
+    block_count,
+    bits: @bits ^ @unrecorded,
+    event,
+    shows_unrecorded_change,
+    bytes: encode(Record { block_count, boot, counter: u16.wrap(@ms), sequence, event }),
+  }
 
+  @deliver(fact, fate)
+  @facts.push(fact)
+}
+
+fn Ride.deliver(edit self, fact: Fact, fate: Fate) {
+  var bytes = copy fact.bytes
   match fate {
     :kept => {}
     :lost => bytes.clear()
@@ -66,82 +106,195 @@ fn Ride.write(edit self, pause: Pause, action: Action, fate: Fate) {
     :shortened(size) => bytes.truncate(size)
   }
 
+  if not bytes.is_empty() { @arrivals.push(Arrival { fact, start: @trace.size }) }
   @trace.extend(bytes)
 }
 
-// The sequence number rolls over early in the ride.
-fn ride_of(steps: [Step], first_counter: u16) -> Ride {
-  var ride = Ride { sequence: 4_294_967_290, first_counter }
-  for step in steps {
-    match step {
-      :single(pause, action, fate) => ride.write(pause, action, fate)
-      :intact(pause, action) => ride.write(pause, action, :kept)
-      :quiet(size) => for _ in 0..size { ride.write(2000, :take_snapshot, :kept) }
-      :outage(size, pause) => for _ in 0..size { ride.write(pause, :toggle(1), :lost) }
-    }
-  }
+// Removing an occupied block is a change that no record tells.
+fn Ride.resize(edit self, block_count: BlockCount) {
+  kept = u64.max_value() >> (64 - block_count)
+  @unrecorded ^= @bits & ~kept
+  @bits &= kept
+  @block_count = block_count
+}
 
+fn Ride.go(edit self, step: Step) {
+  match step {
+    :single(pause, action, fate) => @write(pause, action, fate)
+    :intact(pause, action) => @write(pause, action, :kept)
+    :quiet(size) => for _ in 0..size { @write(2000, :take_snapshot, :kept) }
+    :outage(size, pause) => for _ in 0..size { @write(pause, :toggle(1), :lost) }
+    :stray(size, byte) => @trace.grow_by(size, byte)
+    :echo(back) => if @facts.get(max(@facts.size - back, 0)) is some(fact) { @deliver(fact, :kept) }
+    :unrecorded(block) => {
+      @bits ^= @bit_for(block)
+      @unrecorded ^= @bit_for(block)
+    }
+    :stall(ms) => {
+      @ms += ms
+      @has_stalled = true
+    }
+    :restart(running_ms, sequence, block_count) => {
+      (@boot, @ms, @sequence) = (@boot + 1, running_ms, sequence)
+      @resize(block_count)
+    }
+    :resize(block_count) => @resize(block_count)
+  }
+}
+
+// The sequence number rolls over early in the ride.
+fn ride_of(steps: [Step], block_count: BlockCount, first_counter: u16) -> Ride {
+  var ride = Ride { block_count, sequence: 4_294_967_290, ms: first_counter }
+  for step in steps { ride.go(step) }
   ride
 }
 
-// What a technician reads from a row. A time that's marked uncertain is none.
-data Reading { sequence: u32, ms: Int?, bits: u64? }
+// What a technician reads from a row. The continuity tests tell one kind of break from another.
+data Reading { point: Point, bits: u64?, reason: Reason }
+
+type Reason =
+  | event(Event)
+  | no_snapshot_yet
+  | last_record
+  | unreadable(offset: Int, size: Int)
+  | cut_off(offset: Int)
+  | broken
+  | contradicted(sequence: u32)
 
 fn readings(trace: [u8]) -> List<Reading> {
   rows = timeline.rows_of(trace) else return []
   for i in 1..rows.size { expect rows[i - 1].point.time.ms <= rows[i].point.time.ms }
-  var found = rows.map(row => Reading {
-    sequence: row.point.sequence,
-    ms: if row.point.time.is_uncertain { none } else { row.point.time.ms },
+  rows.map(row => Reading {
+    point: row.point,
     bits: row.occupancy?.bits,
+    reason: match row.cause {
+      :snapshot => :event(:snapshot(row.occupancy else panic("a snapshot is known")))
+      :change(block, state) => :event(:change(block, state))
+      :no_snapshot_yet => :no_snapshot_yet
+      :last_record => :last_record
+      :fault(:unreadable(offset, size)) => :unreadable(offset, size)
+      :fault(:cut_off(offset)) => :cut_off(offset)
+      :fault(:broken(_)) => :broken
+      :fault(:contradicted(sequence)) => :contradicted(sequence)
+    },
   })
-
-  found.dedup()
-  found
 }
 
-fn expected_readings(facts: [Fact], trace: [u8]) -> List<Reading> {
-  first = facts.find_where(fact => fact.is_intact_in(trace)) else return []
-  var expected = List<Reading>(), is_known = false, is_certain = true, previous = first
-  var reading = Reading { sequence: facts[first].sequence, ms: 0, bits: none }
-  if facts[first].start > 0 or not facts[first].is_snapshot { expected.push(reading) }
+// Whether the counters leave just one length that the time between the records could have had.
+fn has_one_length(earlier: Fact, later: Fact) -> Bool {
+  steps = later.number - earlier.number
+  if later.boot != earlier.boot or later.block_count != earlier.block_count { return false }
+  least_ms = (later.ms - earlier.ms).floor_mod(65_536)
+  steps > 0 and least_ms <= steps * 2000 < least_ms + 65_536
+}
 
-  for index, fact in facts {
-    if not fact.is_intact_in(trace) { continue }
-    if index > previous + 1 {
-      expected.push(Reading { ..reading, bits: none })
-      is_known = false
+fn unknown(point: Point, reason: Reason) -> Reading { Reading { point, bits: none, reason } }
 
-      // Is there a second length for this gap that would leave the counter the same?
-      really = fact.ms - facts[previous].ms
-      if really >= 65_536 or really + 65_536 <= (index - previous) * 2000 { is_certain = false }
+fn expected_readings(ride: Ride, trace: [u8]) -> List<Reading> {
+  intact = ride.arrivals.filter(arrival => arrival.is_intact_in(trace))
+  first = intact.first() else return []
+  var expected = List<Reading>(), time = Time { ms: 0, is_uncertain: false }
+  var point = Point { time, sequence: first.fact.sequence, block_count: first.fact.block_count }
+  if first.start > 0 { expected.push(unknown(point, :unreadable(0, first.start))) }
+  if first.fact.event is not :snapshot(_) { expected.push(unknown(point, :no_snapshot_yet)) }
+
+  // While the blocks are known: the latest snapshot, and the rows since, which may be taken back.
+  var snapshot: Point? = none, pending = List<Reading>()
+  for index, arrival in intact {
+    fact = arrival.fact
+    if index > 0 {
+      (earlier, end) = (intact[index - 1].fact, intact[index - 1].start + 24)
+      var faults = List<Reading>()
+      if arrival.start > end {
+        faults.push(unknown(point, :unreadable(end, arrival.start - end)))
+      }
+
+      if fact.number != earlier.number + 1 or not has_one_length(earlier, fact) {
+        faults.push(unknown(point, :broken))
+      }
+
+      if faults.is_empty() and fact.shows_unrecorded_change and snapshot is some(doubted) {
+        pending.clear()
+        faults.push(unknown(doubted, :contradicted(fact.sequence)))
+      }
+
+      if not faults.is_empty() { snapshot = none }
+      if snapshot is none or fact.event is :snapshot(_) {
+        expected.append(replace(edit pending, []) + faults)
+      }
+
+      if not has_one_length(earlier, fact) { time.is_uncertain = true }
+      time.ms += (if fact.boot == earlier.boot { fact.ms - earlier.ms } else { fact.ms }).floor_mod(
+        65_536
+      )
     }
 
-    has_row = if fact.is_snapshot { not is_known } else { is_known }
-    if fact.is_snapshot { is_known = true }
-    reading = Reading {
-      sequence: fact.sequence,
-      ms: if is_certain { fact.ms - facts[first].ms } else { none },
-      bits: if is_known { fact.bits } else { none },
-    }
+    // Only a controller that breaks its promise can make an unmarked time wrong.
+    if not time.is_uncertain and not ride.has_stalled { expect time.ms == fact.ms - first.fact.ms }
 
-    if has_row { expected.push(reading) }
-    previous = index
+    point = Point { time, sequence: fact.sequence, block_count: fact.block_count }
+    reading = Reading { point, bits: fact.bits, reason: :event(fact.event) }
+    if fact.event is :snapshot(_) {
+      if snapshot is none { expected.push(reading) }
+      snapshot = point
+    } else if snapshot is not none {
+      pending.push(reading)
+    }
   }
 
-  expected.push(reading)
-  if trace.size > facts[previous].start + 24 { expected.push(Reading { ..reading, bits: none }) }
-  expected.dedup()
+  last = intact[intact.size - 1]
+  expected.append(pending)
+  expected.push(Reading { point, bits: snapshot.map(_ => last.fact.bits), reason: :last_record })
+  (end, leftover) = (last.start + 24, trace.size - last.start - 24)
+  if leftover > 0 {
+    expected.push(
+      unknown(point, if leftover < 24 { :cut_off(end) } else { :unreadable(end, leftover) })
+    )
+  }
+
   expected
 }
 
-test "the timeline shows what happened, or else unknown" (steps: List<Step>, counter: u16) {
-  ride = ride_of(steps, counter)
-  expect readings(ride.trace) == expected_readings(ride.facts, ride.trace)
+test "the timeline shows what happened, or else unknown" (
+  steps: List<Step>,
+  blocks: BlockCount,
+  counter: u16,
+) {
+  ride = ride_of(steps, blocks, counter)
+  expect readings(ride.trace) == expected_readings(ride, ride.trace)
 }
 
-test "a file cut anywhere shows all that came before" (steps: List<Step>, counter: u16, cut: u32) {
-  ride = ride_of(steps, counter)
+test "a file cut anywhere shows all that came before" (
+  steps: List<Step>,
+  blocks: BlockCount,
+  counter: u16,
+  cut: u32,
+) {
+  ride = ride_of(steps, blocks, counter)
   before_cut = ride.trace[..Int(cut) % (ride.trace.size + 1)]
-  expect readings(before_cut) == expected_readings(ride.facts, before_cut)
+  expect readings(before_cut) == expected_readings(ride, before_cut)
+}
+
+// Random steps seldom line two faults up, so this tries every order of a few.
+const menu: List<Step> = [
+  :intact(700, :take_snapshot),
+  :intact(2000, :toggle(64)),
+  :single(300, :toggle(33), :lost),
+  :single(300, :take_snapshot, :flipped(6, 1)),
+  :single(300, :toggle(2), :shortened(23)),
+  :outage(33, 1990),
+  :stray(2000, 'R'),
+  :echo(1),
+  :echo(3),
+  :unrecorded(64),
+  :stall(2001),
+  :restart(70_000 + 50_000, 4_294_967_292, 64),
+  :resize(33),
+]
+
+test "any three things in a row" {
+  before: List<Step> = [:intact(0, :take_snapshot), :intact(900, :toggle(40))]
+  after: List<Step> = [:intact(5, :toggle(1)), :intact(5, :take_snapshot), :intact(5, :toggle(64))]
+  ride = ride_of(before + [each(menu), each(menu), each(menu)] + after, 64, 64_000)
+  expect readings(ride.trace) == expected_readings(ride, ride.trace)
 }
