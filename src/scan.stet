@@ -29,3 +29,54 @@ pub fn next_record(trace: [u8], from: Size) -> Found? {
 fn record_at(trace: [u8], offset: Size) -> Record? {
   record.decode(try trace.slice(offset, offset + record_size))
 }
+
+// All the intact records that start before `end`, in the order of the file.
+pub spec fn records_before(trace: [u8], end: Int) -> List<Found> {
+  require end <= trace.size <= 1 << 48
+  decreases end
+
+  claim every found in result {
+    found.offset < end
+      and found.offset + 24 <= trace.size
+      and record_at(trace, found.offset) == found.record
+  }
+
+  if end <= 0 { return [] }
+  earlier = records_before(trace, end - 1)
+  intact = record_at(trace, end - 1) else return earlier
+  earlier + [Found { offset: end - 1, record: intact }]
+}
+
+pub spec fn records_in(trace: [u8]) -> List<Found> {
+  require trace.size <= 1 << 48
+
+  records_before(trace, trace.size)
+}
+
+proof fn records_are_kept(trace: [u8], from: Int, end: Int) {
+  require 0 <= from <= end <= trace.size <= 1 << 48
+  decreases end
+
+  claim records_before(trace, from).is_prefix_of(records_before(trace, end))
+  claim if every at in from..end { record_at(trace, at) is none } {
+    records_before(trace, end) == records_before(trace, from)
+  }
+
+  if from < end { records_are_kept(trace, from, end - 1) }
+}
+
+// A search from `from` finds the next of the trace's records, or none if there are no more.
+pub proof fn records_are_found_in_turn(trace: [u8], from: Size, next: Found?) {
+  require from <= trace.size <= 1 << 48, next == next_record(trace, from)
+
+  spec count = records_before(trace, from).size
+  claim count <= records_in(trace).size and next == records_in(trace).get(count)
+  claim if next is some(found) { records_before(trace, found.offset + 1).size == count + 1 }
+
+  if next is some(found) {
+    records_are_kept(trace, from, found.offset)
+    records_are_kept(trace, found.offset + 1, trace.size)
+  } else {
+    records_are_kept(trace, from, trace.size)
+  }
+}
