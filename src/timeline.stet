@@ -1,7 +1,8 @@
 // Works out what's known about the track at each moment of a trace.
 import ./continuity { Break }
+import ./model
 import ./record { Event, Record, record_size }
-import ./scan
+import ./scan { Found }
 import ./track { Block, BlockCount, Occupancy, State }
 
 // Measured from the first intact record.
@@ -31,34 +32,36 @@ pub fn rows_of(trace: [u8]) -> List<Row>? {
   claim if result is some(rows) { is_sound(rows) }
   claim (result is none) == (scan.next_record(trace, 0) is none)
 
+  // The rows are just those that the trace's intact records call for.
+  spec records = scan.records_in(trace)
+  claim (result is none) == (records.size == 0)
+  claim if result is some(rows) {
+    model.are_lines(rows, model.lines_of(records, trace.size), records)
+  }
+
+  claim terminates
+
+  proof scan.records_are_found_in_turn(trace, 0, scan.next_record(trace, 0))
   first = try scan.next_record(trace, 0)
-  var timeline = Timeline.before(first.record)
-  if first.offset > 0 { timeline.lose_track(:unreadable(0, first.offset)) }
-  if first.record.event is :change(_, _) { timeline.remark(:no_snapshot_yet) }
-  timeline.apply_latest()
+  var timeline = Timeline.begin(first, proof_only(records))
 
   // Each search starts inside the last record. If that lost its last byte, it may have been
   // completed by an equal byte of the next one, and then the two overlap.
   var start = first.offset
+  spec var at = 0
   while scan.next_record(trace, start + 1) is some(found) {
-    skipped = found.offset - (start + record_size)
-    if skipped > 0 {
-      timeline.lose_track(:unreadable(start + record_size, skipped))
-    }
+    invariant timeline.is_at(records, at) and start == records[at].offset
+    invariant scan.records_before(trace, start + 1).size == at + 1
+    decreases trace.size - start
 
-    timeline.add(found.record)
+    proof scan.records_are_found_in_turn(trace, start + 1, found)
+    timeline.resume(start + record_size, found, proof_only(records), proof_only(at))
     start = found.offset
+    spec at += 1
   }
 
-  timeline.remark(:last_record)
-  end = start + record_size
-  leftover = trace.size - end
-  if leftover >= record_size {
-    timeline.lose_track(:unreadable(end, leftover))
-  } else if leftover > 0 {
-    timeline.lose_track(:cut_off(end))
-  }
-
+  proof scan.records_are_found_in_turn(trace, start + 1, none)
+  timeline.finish(start + record_size, trace.size, proof_only(records))
   take timeline.rows
 }
 
@@ -98,9 +101,58 @@ type Timeline { rows: List<Row>, latest: Record, time: Time, known: Known? }
 // The occupancy, and the last snapshot, which it rests on. The rows up to that one are settled.
 type Known { occupancy: Occupancy, snapshot: Point, settled_rows: Size }
 
-// Starts at the first record, whose event has still to be applied.
-fn Timeline.before(first: Record) -> Timeline {
-  Timeline { rows: [], latest: first, time: Time { ms: 0, is_uncertain: false }, known: none }
+// Whether this is the timeline as of the record `at`.
+spec fn Timeline.is_at(self, records: [Found], at: Int) -> Bool {
+  model.is_point_at(@point(), records, at)
+    and @latest == records[at].record
+    and model.are_lines(@rows, model.lines_to(records, at), records)
+    and @known?.occupancy == model.occupancy_at(records, at)
+    and if @known is some(known) {
+      model.is_point_at(known.snapshot, records, model.snapshot_for(records, at))
+        and known.settled_rows == model.lines_to(records, model.snapshot_for(records, at)).size
+    }
+}
+
+fn Timeline.begin(first: Found, records: ProofOnly<List<Found>>) -> Timeline {
+  proved require records.first() == first
+  claim result.is_at(records, 0)
+
+  time = Time { ms: 0, is_uncertain: false }
+  var timeline = Timeline { rows: [], latest: first.record, time, known: none }
+  if first.offset > 0 { timeline.lose_track(:unreadable(0, first.offset)) }
+  if first.record.event is :change(_, _) { timeline.remark(:no_snapshot_yet) }
+  timeline.apply_latest()
+  timeline
+}
+
+// Goes on from the latest record, which ends at the offset `end`, to the next that's intact.
+fn Timeline.resume(
+  edit self,
+  end: Size,
+  next: Found,
+  records: ProofOnly<List<Found>>,
+  at: ProofOnly<Int>,
+) {
+  proved require @is_at(records, at), end == records[at].offset + 24, records.get(at + 1) == next
+  claim @is_at(records, at + 1)
+
+  proof model.settled_lines_stay(records, at)
+  if next.offset > end { @lose_track(:unreadable(end, next.offset - end)) }
+  @add(next.record)
+}
+
+// The last record ends at the offset `end`, and the file at `size`.
+fn Timeline.finish(edit self, end: Size, size: Size, records: ProofOnly<List<Found>>) {
+  proved require @is_at(records, records.size - 1), end == records[records.size - 1].offset + 24
+  claim model.are_lines(@rows, model.lines_of(records, size), records)
+
+  @remark(:last_record)
+  leftover = size - end
+  if leftover >= record_size {
+    @lose_track(:unreadable(end, leftover))
+  } else if leftover > 0 {
+    @lose_track(:cut_off(end))
+  }
 }
 
 fn Timeline.add(edit self, next: Record) {
