@@ -1,0 +1,172 @@
+// Rules 1 and 4, proved against what really happened on the track. Only proofs are here.
+import ./continuity
+import ./model
+import ./record { Record }
+import ./rules
+import ./scan { Found }
+import ./timeline { Row }
+import ./track { Occupancy }
+
+// A record that the controller wrote, with the true time, and the true occupancy from then until
+// the next one.
+pub spec data Fact { record: Record, ms: Int, occupancy: Occupancy }
+
+// Whether the controller kept FORMAT.md's promises. It may restart, but never uses a boot number
+// again.
+pub spec fn keeps_promises(ride: [Fact]) -> Bool {
+  ride.size <= 1 << 31
+    and (every fact in ride {
+      if fact.record.event is :snapshot(reported) { reported == fact.occupancy }
+    })
+    and (every n in 1..ride.size {
+      if ride[n].record.boot == ride[n - 1].record.boot {
+        comes_next(ride[n - 1], ride[n])
+      } else {
+        every earlier in 0..n { ride[earlier].record.boot != ride[n].record.boot }
+      }
+    })
+}
+
+pub spec fn comes_next(earlier: Fact, later: Fact) -> Bool {
+  is_later_by(earlier, later, 1) and match later.record.event {
+    :snapshot(_) => later.occupancy == earlier.occupancy
+    :change(block, state) => earlier.occupancy.state(block) != state
+      and later.occupancy == earlier.occupancy.changed(block, state)
+  }
+}
+
+pub spec fn is_later_by(earlier: Fact, later: Fact, steps: Int) -> Bool {
+  later.record.sequence == (earlier.record.sequence + steps) % (1 << 32)
+    and 0 <= later.ms - earlier.ms <= steps * 2000
+    and later.record.counter == (earlier.record.counter + later.ms - earlier.ms) % 65_536
+}
+
+// Whether each intact record is one that the controller wrote, and `sources` says which. Any may be
+// lost, repeated or out of order, with any other bytes between them.
+pub spec fn come_from(records: [Found], ride: [Fact], sources: [Int]) -> Bool {
+  sources.size == records.size and every at in 0..records.size {
+    0 <= sources[at] < ride.size and ride[sources[at]].record == records[at].record
+  }
+}
+
+pub proof fn a_row_tells_the_truth(trace: [u8], rows: [Row], i: Int, ride: [Fact], sources: [Int]) {
+  require rules.are_rows_of(rows, trace), 0 <= i < rows.size
+  require keeps_promises(ride), come_from(scan.records_in(trace), ride, sources)
+
+  spec from = sources[rules.record_of(trace, i)]
+  spec until = sources[rules.record_of(trace, i + 1)]
+
+  // What's shown was really so, from the row's own record until the next row's.
+  claim if rows[i].occupancy is some(shown) {
+    from <= until
+      and ride[from].occupancy == shown
+      and every n in from..until { ride[n].occupancy == shown }
+  }
+
+  // An unmarked time is the true time since the first intact record.
+  claim if not rows[i].point.time.is_uncertain {
+    rows[i].point.time.ms == ride[from].ms - ride[sources[0]].ms
+  }
+
+  records = scan.records_in(trace)
+  (first, last) = (rules.record_of(trace, i), rules.record_of(trace, i + 1))
+  rules.the_rows_span_the_records(trace, rows, i)
+  a_record_tells_the_truth(records, first, ride, sources)
+  if rows[i].occupancy is some(shown) {
+    prove every at in first..last {
+      model.is_unbroken(records, at + 1) and model.occupancy_at(records, at) == shown
+    } by {
+      rules.unknown_lasts_from_a_fault_to_a_snapshot(trace, rows, i, at)
+    }
+
+    a_run_is_whole(records, first, last, shown, ride, sources)
+  }
+}
+
+proof fn a_run_is_whole(
+  records: [Found],
+  first: Int,
+  last: Int,
+  shown: Occupancy,
+  ride: [Fact],
+  sources: [Int],
+) {
+  require keeps_promises(ride), come_from(records, ride, sources), 0 <= first <= last < records.size
+  require every at in first..last {
+    model.is_unbroken(records, at + 1) and model.occupancy_at(records, at) == shown
+  }
+
+  decreases last
+
+  claim sources[last] == sources[first] + last - first
+  claim every n in sources[first]..sources[last] { ride[n].occupancy == shown }
+
+  if first < last {
+    a_run_is_whole(records, first, last - 1, shown, ride, sources)
+    a_record_tells_the_truth(records, last - 1, ride, sources)
+    a_pair_is_judged_rightly(ride, sources[last - 1], sources[last])
+  }
+}
+
+proof fn a_record_tells_the_truth(records: [Found], at: Int, ride: [Fact], sources: [Int]) {
+  require keeps_promises(ride), come_from(records, ride, sources), 0 <= at < records.size
+  decreases at
+
+  claim if model.occupancy_at(records, at) is some(known) { known == ride[sources[at]].occupancy }
+  claim if not model.is_uncertain_at(records, at) {
+    model.ms_at(records, at) == ride[sources[at]].ms - ride[sources[0]].ms
+  }
+
+  if at > 0 {
+    a_record_tells_the_truth(records, at - 1, ride, sources)
+    a_pair_is_judged_rightly(ride, sources[at - 1], sources[at])
+  }
+}
+
+proof fn a_pair_is_judged_rightly(ride: [Fact], a: Int, b: Int) {
+  require keeps_promises(ride), 0 <= a < ride.size, 0 <= b < ride.size
+
+  spec found = continuity.break_between(ride[a].record, ride[b].record)
+  claim if found is none { b == a + 1 and comes_next(ride[a], ride[b]) }
+  claim if not (found is some(gap) and gap.loses_time()) {
+    continuity.elapsed_ms(ride[a].record, ride[b].record) == ride[b].ms - ride[a].ms
+  }
+
+  (earlier, later) = (ride[a].record, ride[b].record)
+  continuity.odd_records_lose_time(earlier, later)
+  if earlier.boot == later.boot and earlier.block_count == later.block_count {
+    steps_add_up(ride, min(a, b), max(a, b))
+    if a < b {
+      continuity.gaps_are_judged_rightly(earlier, later, b - a, ride[b].ms - ride[a].ms)
+    }
+  }
+}
+
+proof fn steps_add_up(ride: [Fact], a: Int, b: Int) {
+  require keeps_promises(ride), 0 <= a <= b < ride.size, ride[a].record.boot == ride[b].record.boot
+  decreases b
+
+  claim is_later_by(ride[a], ride[b], b - a)
+
+  if a < b { steps_add_up(ride, a, b - 1) }
+}
+
+// The promises can be kept, here by a ride with a rollover, a change and a restart.
+pub proof fn a_ride_can_keep_the_promises() {
+  spec empty = Occupancy { bits: 0 }
+  spec moved = empty.changed(2, :occupied)
+  spec first = Record {
+    block_count: 4,
+    boot: 1,
+    counter: 65_000,
+    sequence: 7,
+    event: :snapshot(empty),
+  }
+
+  spec second = Record { ..first, counter: 464, sequence: 8, event: :change(2, :occupied) }
+  claim keeps_promises([
+    Fact { record: first, ms: 0, occupancy: empty },
+    Fact { record: second, ms: 1000, occupancy: moved },
+    Fact { record: Record { ..first, boot: 2 }, ms: 900_000, occupancy: empty },
+  ])
+}
