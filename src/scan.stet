@@ -58,6 +58,10 @@ proof fn records_are_kept(trace: [u8], from: Int, end: Int) {
   decreases end
 
   claim records_before(trace, from).is_prefix_of(records_before(trace, end))
+  claim every at, found in records_before(trace, end) {
+    (at < records_before(trace, from).size) == (found.offset < from)
+  }
+
   claim if every at in from..end { record_at(trace, at) is none } {
     records_before(trace, end) == records_before(trace, from)
   }
@@ -79,4 +83,25 @@ pub proof fn records_are_found_in_turn(trace: [u8], from: Size, next: Found?) {
   } else {
     records_are_kept(trace, from, trace.size)
   }
+}
+
+// A file that's cut off has just the records that end before the cut.
+pub proof fn a_cut_keeps_whole_records(trace: [u8], cut: Size) {
+  require cut <= trace.size <= 1 << 48
+
+  spec kept = records_in(trace[..cut])
+  claim kept.is_prefix_of(records_in(trace))
+  claim every at, found in records_in(trace) { (at < kept.size) == (found.offset + 24 <= cut) }
+
+  a_cut_moves_the_end(trace, cut, cut)
+  records_are_kept(trace, max(cut - 23, 0), trace.size)
+}
+
+proof fn a_cut_moves_the_end(trace: [u8], cut: Size, end: Int) {
+  require 0 <= end <= cut <= trace.size <= 1 << 48
+  decreases end
+
+  claim records_before(trace[..cut], end) == records_before(trace, min(end, max(cut - 23, 0)))
+
+  if end > 0 { a_cut_moves_the_end(trace, cut, end - 1) }
 }

@@ -1,0 +1,64 @@
+// Rule 5, proved by comparing the rows of any file with those of any beginning of it. Only proofs
+// are here.
+import ./model
+import ./rules
+import ./scan { Found }
+import ./timeline { Row }
+
+// Takes the row of a snapshot or a change whose record ends before the cut. The file that's cut off
+// has that row too, and all those above it.
+pub proof fn a_cut_loses_no_row(trace: [u8], rows: [Row], i: Int, cut: Size, cut_rows: [Row]) {
+  require cut <= trace.size,
+    rules.are_rows_of(rows, trace),
+    rules.are_rows_of(cut_rows, trace[..cut])
+  require 0 <= i < rows.size, rows[i].cause is :snapshot | :change(_, _)
+  require scan.records_in(trace).get(rules.record_of(trace, i)) is some(found)
+    and found.offset + 24 <= cut
+
+  claim i < cut_rows.size and every above in 0..i + 1 { cut_rows[above] == rows[above] }
+
+  (records, kept) = (scan.records_in(trace), scan.records_in(trace[..cut]))
+  scan.a_cut_keeps_whole_records(trace, cut)
+  a_line_was_there(records, kept.size - 1, records.size - 1, i)
+  later_records_are_ignored(kept, records, kept.size - 1)
+  prove every at in 0..kept.size {
+    model.ms_at(kept, at) == model.ms_at(records, at)
+      and model.is_uncertain_at(kept, at) == model.is_uncertain_at(records, at)
+  } by {
+    later_records_are_ignored(kept, records, at)
+  }
+}
+
+proof fn later_records_are_ignored(kept: [Found], records: [Found], at: Int) {
+  require kept.is_prefix_of(records), 0 <= at < kept.size
+  decreases at
+
+  claim model.ms_at(kept, at) == model.ms_at(records, at)
+  claim model.is_uncertain_at(kept, at) == model.is_uncertain_at(records, at)
+  claim model.occupancy_at(kept, at) == model.occupancy_at(records, at)
+  claim model.snapshot_for(kept, at) == model.snapshot_for(records, at)
+  claim model.lines_to(kept, at) == model.lines_to(records, at)
+
+  if at > 0 {
+    later_records_are_ignored(kept, records, at - 1)
+    later_records_are_ignored(kept, records, model.snapshot_for(records, at - 1))
+  }
+}
+
+// The line of an event that's no later than the record `at` was already in its place by then.
+proof fn a_line_was_there(records: [Found], at: Int, last: Int, i: Int) {
+  require 0 <= at <= last < records.size
+
+  spec lines = model.lines_to(records, last)
+
+  require 0 <= i < lines.size, lines[i].at <= at, lines[i].cause is :snapshot | :change(_, _)
+  decreases last
+
+  claim i < model.lines_to(records, at).size
+  claim every above in 0..i + 1 { model.lines_to(records, at)[above] == lines[above] }
+
+  if at < last {
+    model.settled_lines_stay(records, last - 1)
+    a_line_was_there(records, at, last - 1, i)
+  }
+}
