@@ -18,6 +18,22 @@ Options is cli.Cli { file as "FILE" }
 fn read_trace(file: cli.FileOrDash?) -> List<u8> { io.reader_or_stdin(file?.path()).read_all() }
 
 fn main() -> u8 {
+  // The timeline is of the bytes that were read, and its rows are the ones that are printed.
+  claim before timeline.rows_of(trace) { last read_trace(_) returned read and read == trace }
+  claim before report.write(rows, _) { last timeline.rows_of(_) returned found and found == rows }
+
+  // Once it's worked out, the exit code says whether it has a fault, unless the output was lost.
+  claim every timeline.rows_of(_) returned found {
+    match found {
+      none => result == 2
+      some(rows) => if io.with_stdout returned _ {
+        result == if any row in rows { row.cause is :fault(_) } { 1 } else { 0 }
+      } else {
+        result == 3
+      }
+    }
+  }
+
   options = cli.read<Options>("ridetrace") catch e { return cli.report(e) }
   trace = read_trace(options.file) catch e { return io.report(2, "ridetrace: {e}") }
   rows = timeline.rows_of(trace)

@@ -52,6 +52,25 @@ pub proof fn unknown_lasts_from_a_fault_to_a_snapshot(trace: [u8], rows: [Row], 
   lines_hold(records, records.size - 1, i, at)
 }
 
+// No fault goes unmarked, and none is made up. The exit code follows from this.
+pub proof fn only_a_flawless_trace_has_no_fault(trace: [u8], rows: [Row]) {
+  require are_rows_of(rows, trace)
+
+  spec records = scan.records_in(trace)
+  spec last = records.size - 1
+  claim (every row in rows { row.cause is not :fault(_) })
+    == (is_flawless_to(records, last) and records[last].offset + 24 == trace.size)
+
+  faults_stay(records, last)
+  prove (rows[rows.size - 1].cause is :fault(_)) == (records[last].offset + 24 < trace.size)
+}
+
+pub spec fn is_flawless_to(records: [Found], last: Int) -> Bool {
+  0 <= last < records.size and records[0].offset == 0 and every at in 1..last + 1 {
+    model.is_unbroken(records, at) and not model.is_contradiction(records, at)
+  }
+}
+
 // What the records up to `last` say of the time between the record `at` and the next.
 pub spec fn known_after(records: [Found], at: Int, last: Int) -> Occupancy? {
   if model.is_unbroken(records, at + 1) and not is_doubted(records, at, last) {
@@ -105,4 +124,14 @@ proof fn lines_hold(records: [Found], last: Int, i: Int, at: Int) {
   base = base_of(records, last)
   lines_are_in_order(records, base)
   if at < base { lines_hold(records, base, i, at) }
+}
+
+proof fn faults_stay(records: [Found], last: Int) {
+  require 0 <= last < records.size
+  decreases last
+
+  claim (every line in model.lines_to(records, last) { line.cause is not :fault(_) })
+    == is_flawless_to(records, last)
+
+  if last > 0 { faults_stay(records, last - 1) }
 }
