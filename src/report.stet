@@ -34,24 +34,42 @@ fn widths_for(rows: [Row]) -> Widths {
 }
 
 fn heading(block_count: BlockCount, widths: Widths) -> Text {
-  columns("time", "record", block_columns(block_count, block => "{block}"), widths)
+  var numbers = ""
+  for block in 1..=block_count { numbers.add("{block}".pad_start(column_width(block_count))) }
+  columns("time", "record", numbers, widths)
 }
 
 fn row_text(row: Row, widths: Widths) -> Text {
-  blocks = block_columns(row.point.block_count, block => symbol(row.occupancy, block))
+  blocks = occupancy_text(row.occupancy, row.point.block_count)
   start = columns(time_text(row.point.time), "{row.point.sequence}", blocks, widths)
   "{start}  {cause_text(row.cause)}"
 }
 
-fn columns(time: Str, sequence: Str, blocks: Str, widths: Widths) -> Text {
-  "{time.pad_start(widths.time)}  {sequence.pad_start(widths.sequence)} {blocks}"
+fn occupancy_text(occupancy: Occupancy?, block_count: BlockCount) -> Text {
+  // Each block has a column, which ends with its own state.
+  spec width = if block_count < 10 { 2 } else { 3 }
+  claim result.size == block_count * width
+  claim every block in 1..=block_count { result[block * width - 1] == symbol(occupancy, block)[0] }
+
+  padding = " ".repeat(column_width(block_count) - 1)
+  var text = ""
+  for block in 1..block_count + 1 {
+    invariant text.size == (block - 1) * width
+    invariant every done in 1..block { text[done * width - 1] == symbol(occupancy, done)[0] }
+
+    text.add(padding)
+    text.add(symbol(occupancy, block))
+  }
+
+  text
 }
 
-fn block_columns(block_count: BlockCount, cell: fn(Block) -> Text) -> Text {
-  width = 1 + "{block_count}".size
-  var text = ""
-  for block in 1..=block_count { text.add(cell(block).pad_start(width)) }
-  text
+fn column_width(block_count: BlockCount) -> Int {
+  if block_count < 10 { 2 } else { 3 }
+}
+
+fn columns(time: Str, sequence: Str, blocks: Str, widths: Widths) -> Text {
+  "{time.pad_start(widths.time)}  {sequence.pad_start(widths.sequence)} {blocks}"
 }
 
 fn symbol(occupancy: Occupancy?, block: Block) -> Text {
