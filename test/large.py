@@ -1,5 +1,5 @@
 #!/usr/bin/env python3
-"""Runs the built program, $PROGRAM, on a month of records, and on 48 MB that only look like some."""
+"""Runs the built program, $PROGRAM, on the longest and widest rides, and on bytes that only look like one."""
 import os
 import pathlib
 import subprocess
@@ -35,3 +35,43 @@ result = run(b"RT" * 24_000_000 + snapshot({6}, sequence=5, counter=0))
 assert result.returncode == 1, result.stderr
 assert b"48,000,000 unreadable bytes at offset 0" in result.stdout
 assert result.stdout.endswith(b"\n0:00:00.000       5  . . . . . #  last intact record\n")
+
+# A day on the largest ride, with a megabyte of stray bytes and a restart. Every row is compared.
+BLOCKS = range(1, 65)
+trace, expected, occupied = bytearray(), [], set()
+
+
+def expect_row(second, sequence, cause, is_known=True):
+    mark = "~" if second >= 60_000 else ""
+    # The first record after the restart has 50 seconds on its counter.
+    shown = second + 49 if second >= 60_000 else second
+    time = f"{mark}{shown // 3600}:{shown // 60 % 60:02}:{shown % 60:02}.000"
+    cells = [("#" if block in occupied else ".") if is_known else "?" for block in BLOCKS]
+    expected.append(" ".join([time, str(sequence), *cells, cause]))
+
+
+for second in range(24 * 3600):
+    boot, sequence, running = (7, second, second) if second < 60_000 else (8, second - 60_000, second - 59_950)
+    fields = dict(boot=boot, sequence=sequence, counter=running * 1000, block_count=64)
+    if second == 30_000:
+        expect_row(29_999, 29_999, f"1,000,000 unreadable bytes at offset {len(trace)}", is_known=False)
+        trace += bytes(1_000_000)
+    if second == 60_000:
+        expect_row(59_999, 59_999, "the controller restarted, so later times are uncertain", is_known=False)
+    if second % 2 == 0:
+        trace += snapshot(occupied, **fields)
+        if second % 30_000 == 0:
+            expect_row(second, sequence, "snapshot")
+    else:
+        block = second // 2 * 37 % 64 + 1
+        occupied ^= {block}
+        trace += change(block, block in occupied, **fields)
+        expect_row(second, sequence, f"block {block} {'occupied' if block in occupied else 'clear'}")
+expect_row(second, sequence, "last intact record")
+
+result = run(trace)
+assert result.returncode == 1, result.stderr
+printed = [" ".join(line.split()) for line in result.stdout.decode().splitlines()[4:]]
+for line, wanted in zip(printed, expected):
+    assert line == wanted, f"expected {wanted}\n but got {line}"
+assert len(printed) == len(expected)
