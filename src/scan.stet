@@ -27,6 +27,10 @@ pub fn next_record(trace: [u8], from: Size) -> Found? {
 }
 
 fn record_at(trace: [u8], offset: Size) -> Record? {
+  // The other claims call this too, so they'd miss a slip here.
+  claim result
+    == if offset + 24 <= trace.size { record.decode(trace[offset..offset + 24]) } else { none }
+
   record.decode(try trace.slice(offset, offset + record_size))
 }
 
