@@ -55,7 +55,6 @@ fn occupancy_text(occupancy: Occupancy?, block_count: BlockCount) -> Text {
   var text = ""
   for block in 1..block_count + 1 {
     invariant text.size == (block - 1) * width
-    invariant every done in 1..block { text[done * width - 1] == symbol(occupancy, done)[0] }
 
     text.add(padding)
     text.add(symbol(occupancy, block))

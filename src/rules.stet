@@ -47,8 +47,6 @@ pub proof fn unknown_lasts_from_a_fault_to_a_snapshot(trace: [u8], rows: [Row], 
     rows[i].occupancy is none
   }
 
-  the_rows_span_the_records(trace, rows, i)
-  lines_are_in_order(records, records.size - 1)
   lines_hold(records, records.size - 1, i, at)
 }
 

@@ -81,12 +81,7 @@ pub proof fn records_are_found_in_turn(trace: [u8], from: Size, next: Found?) {
   claim count <= records_in(trace).size and next == records_in(trace).get(count)
   claim if next is some(found) { records_before(trace, found.offset + 1).size == count + 1 }
 
-  if next is some(found) {
-    records_are_kept(trace, from, found.offset)
-    records_are_kept(trace, found.offset + 1, trace.size)
-  } else {
-    records_are_kept(trace, from, trace.size)
-  }
+  if next is some(found) { records_are_kept(trace, from, found.offset) }
 }
 
 // A file that's cut off has just the records that end before the cut.

@@ -50,6 +50,7 @@ pub fn rows_of(trace: [u8]) -> List<Row>? {
   var start = first.offset
   spec var at = 0
   while scan.next_record(trace, start + 1) is some(found) {
+    // The timeline is right as far as the record that starts at `start`, and none was passed over.
     invariant timeline.is_at(records, at) and start == records[at].offset
     invariant scan.records_before(trace, start + 1).size == at + 1
     decreases trace.size - start

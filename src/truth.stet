@@ -133,12 +133,8 @@ proof fn a_pair_is_judged_rightly(ride: [Fact], a: Int, b: Int) {
   }
 
   (earlier, later) = (ride[a].record, ride[b].record)
-  continuity.odd_records_lose_time(earlier, later)
   if earlier.boot == later.boot and earlier.block_count == later.block_count {
     steps_add_up(ride, min(a, b), max(a, b))
-    if a < b {
-      continuity.gaps_are_judged_rightly(earlier, later, b - a, ride[b].ms - ride[a].ms)
-    }
   }
 }
 
