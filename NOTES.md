@@ -3,6 +3,7 @@
 ## Open questions
 - **Should an intact change show while occupancy is unknown?** It's a fact about one block, and an investigator might want it. But the spec says that every block shows as unknown until the next snapshot, so such changes aren't printed.
 - **Can a real controller promise a record every 2 seconds?** The spec doesn't say how to tell whether a gap could hide a rollover, so FORMAT.md asks for that promise. If a controller stalls for a whole rollover and then goes on with the next sequence number, nothing in the trace shows it.
+- **Can a boot number come round again?** FORMAT.md only says that it changes at each start. If it went back to an earlier value, and every record in between were lost, the two boots could pass for one, and an unmarked time could be wrong. The program takes equal boot numbers to mean one boot.
 
 ## Rules that must always hold
 1. A block is never shown as occupied or clear on a guess.
@@ -17,6 +18,8 @@
 - A snapshot only gets a row if it ends an unknown stretch or starts the timeline.
 - Stray bytes count as a damaged record, even if no sequence number is missing.
 - A record contradicts the ones before it if it's a snapshot that differs from them, or a change to the state that its block is already in. The unrecorded change could have come at any time since the snapshot before, so all is unknown from that snapshot on, and the changes since it aren't printed.
+- Only a record that directly follows the one before can contradict it. After a gap or stray bytes, what was lost may explain the difference, so the earlier rows stand.
+- A record that lost its last byte still counts as intact if the next record's first byte is the same. That isn't a fault.
 - These are treated like a gap that could hide a rollover: a restart, a record that's repeated or out of order, one that comes later than the controller promises, and a new number of blocks. Their uncertain times may be too long as well as too short. Records are never reordered.
 - A sequence number that's 2³¹ or more ahead counts as out of order.
 - After a restart, time goes on from the last record by the new counter's value. The time that the controller was off is left out.

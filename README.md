@@ -36,14 +36,28 @@ samples/ has one made-up ride six ways: whole, missing, damaged, long-gap, resta
 The whole trace is held in memory. A month of one record a second (62 MB) takes about a second and 140 MB.
 
 ## What's proved
-- A record with any one byte changed is refused, and the search for the next record passes over none that would be accepted.
-- For two records of one boot, from a controller that keeps FORMAT.md's promises and fewer than 2³¹ records apart: a gap between them is always noticed, the time is called uncertain exactly when the gap could hide a rollover, and otherwise the time between them is exact. A restart always makes the time uncertain.
-- When a record is added after a gap, the earlier rows stand, and all is unknown from the record before the gap. A snapshot always makes the blocks known again. A change alters only its own block, and is only applied if the blocks were known and there was no gap.
-- In the rows of any trace, time never goes back, an uncertain time is never followed by a certain one, a fault's row is unknown, and only a snapshot ends an unknown stretch.
-- No input makes this program's own code overflow or read out of range. The one exception is checked at run time: it stops if a trace covers 292 million years.
+The proofs follow a trace from its bytes to its rows. A row is a time, a record's number, the blocks and a cause, before they're laid out as text. The names in brackets are files in src/.
+
+**For any file at all:**
+- A record is read just when it follows FORMAT.md, and its fields are read as written. One with any one byte changed is refused. (record)
+- Every intact record is used, in the file's order, whatever lies between. The rows run from the first to the last, and are exactly those that a plain model calls for, uncertain times included. (scan, timeline, model)
+- Between one intact record and the next, the blocks are shown just when a snapshot and an unbroken run of changes give them, the next record follows directly, and no contradiction reaches back that far. Any unreadable bytes or missing record there make all unknown. (rules)
+- Time never goes back, and an uncertain time is never followed by a certain one. A restart, a repeated, late or overdue record, and a new number of blocks each make it uncertain. After a restart, it goes on by the new counter. (timeline, continuity)
+- A file that's cut off has the whole file's rows, down to the last snapshot or change row whose record ends before the cut. (cuts)
+- Once the timeline is written, the exit code is 0 if the trace has no fault, and 1 if it has any. (main, rules)
+- In the text made for a row's blocks, each block's column has that block's `#`, `.` or `?`. (report)
+- Working out the rows always ends, and no input makes this program's own code overflow or read out of range. The one exception is checked at run time: it stops if a trace covers 292 million years.
+
+**For a controller that keeps FORMAT.md's promises,** however its records are lost, repeated or reordered, and whatever bytes come between them:
+- A block that's shown as occupied or clear really was so, from that row's record until the next row's. (truth)
+- A time with no `~` is the true time since the first intact record. (truth)
+- From one record to a later one with the same boot and number of blocks, a gap is always noticed, and makes the time uncertain exactly when it could hide a rollover. (continuity)
+
+These three assume that the controller wrote at most 2³¹ records, and never used a boot number again. They also assume that whatever passes for a record is one that it wrote. Damage to several bytes can pass the checksum, about once in four billion times.
 
 ## What's only tested
-- That the fields are read as FORMAT.md says. The samples come from a separate writer.
-- That every record found is added in turn, that unreadable bytes start an unknown stretch, and that a cut loses nothing before it. Generated rides are damaged and cut at random, and their timelines are compared with what really happened.
-- How far back a contradiction reaches (see [NOTES.md](NOTES.md)).
-- The printed text and the exit codes.
+- The rest of the printed text: that each row is printed once and under the right heading, the digits of its time and its record's number, and the words for its cause. Generated rows, and each block of every size of ride, are printed and read back.
+- That the command reads the file or standard input and goes on to write its timeline, and its options and messages.
+- Speed, on a month of records. Memory is only measured by hand.
+
+Generated rides also check the rows without the model. They have from 1 to 64 blocks and every kind of fault, are cut at random, and are compared with what really happened. The samples come from a separate writer.
