@@ -121,3 +121,15 @@ test "a record that lost a last byte of R doesn't hide the next record" {
   ])
   expect outline(trace) == "0 0001, 68 0000, 2000 0010, 2000 0010"
 }
+
+test "the end of one record and the start of the next don't make a third" {
+  // These blocks spell the start of a snapshot, and the sequence number serves as its checksum.
+  first = Record { ..snapshot(944_067_338, 0, 0x4053_5452), block_count: 64, boot: 7 }
+  second = Record { ..first, sequence: first.sequence + 1, counter: 1000 }
+  trace = trace_of([first, second])
+  expect record.decode(trace[12..36]) is not none
+
+  blocks = "1000000010100110101010001010010"
+  expect outline(trace) == "0 {blocks}, 1000 {blocks}"
+  expect outline(trace[..each(36..48)]) == "0 {blocks}, 0 {blocks}, 0 ????"
+}
