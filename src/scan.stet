@@ -104,3 +104,19 @@ proof fn a_cut_moves_the_end(trace: [u8], cut: Size, end: Int) {
 
   if end > 0 { a_cut_moves_the_end(trace, cut, end - 1) }
 }
+
+// Takes a file that's nothing but intact records, end to end, and cuts it anywhere or not at all.
+// Whatever those records hold, each whole one is found, and no other is made up from their bytes.
+pub proof fn an_undamaged_trace_has_just_its_own_records(trace: [u8], cut: Size) {
+  require cut <= trace.size <= 1 << 48, is_undamaged(trace)
+
+  spec found = records_in(trace[..cut])
+  claim found.size == cut / 24
+  claim every n in 0..found.size { found[n].offset == n * 24 }
+}
+
+spec fn is_undamaged(trace: [u8]) -> Bool {
+  trace.size <= 1 << 48
+    and trace.size % 24 == 0
+    and every n in 0..trace.size / 24 { record_at(trace, n * 24) is not none }
+}
