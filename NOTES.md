@@ -19,7 +19,7 @@
 - Stray bytes count as a damaged record, even if no sequence number is missing.
 - A record contradicts the ones before it if it's a snapshot that differs from them, or a change to the state that its block is already in. The unrecorded change could have come at any time since the snapshot before, so all is unknown from that snapshot on, and the changes since it aren't printed.
 - Only a record that directly follows the one before can contradict it. After a gap or stray bytes, what was lost may explain the difference, so the earlier rows stand.
-- A record that lost its last byte still counts as intact if the next record's first byte is the same. That isn't a fault.
+- A record that lost up to three last bytes still counts as intact if the next record begins with the same bytes. That isn't a fault. If it lost more, and the next still happens to complete it (at most once in four billion times), it's the next that shows as damaged.
 - These are treated like a gap that could hide a rollover: a restart, a record that's repeated or out of order, one that comes later than the controller promises, and a new number of blocks. Their uncertain times may be too long as well as too short. Records are never reordered.
 - A sequence number that's 2³¹ or more ahead counts as out of order.
 - After a restart, time goes on from the last record by the new counter's value. The time that the controller was off is left out.

@@ -3,6 +3,11 @@ import ./record { Record, record_size }
 
 pub data Found { offset: Size, record: Record }
 
+// How soon after one record's start the next may start. A record that lost its last bytes may have
+// been completed by equal bytes of the next, and then the two overlap. But if they could overlap by
+// more than three, the end of one intact record and the start of the next could pass for a third.
+pub const min_spacing = record_size - 3
+
 // Returns the first intact record that starts at `from` or later. It tries every byte, since damage
 // may have dropped or added some, and moved all the records after it.
 pub fn next_record(trace: [u8], from: Size) -> Found? {
@@ -34,7 +39,8 @@ fn record_at(trace: [u8], offset: Size) -> Record? {
   record.decode(try trace.slice(offset, offset + record_size))
 }
 
-// All the intact records that start before `end`, in the order of the file.
+// All the intact records that start before `end`, in the order of the file. A record's first 21
+// bytes are its own, so no other starts there.
 pub spec fn records_before(trace: [u8], end: Int) -> List<Found> {
   require end <= trace.size <= 1 << 48
   decreases end
@@ -47,8 +53,14 @@ pub spec fn records_before(trace: [u8], end: Int) -> List<Found> {
 
   if end <= 0 { return [] }
   earlier = records_before(trace, end - 1)
+  if not has_room_at(earlier, end - 1) { return earlier }
   intact = record_at(trace, end - 1) else return earlier
   earlier + [Found { offset: end - 1, record: intact }]
+}
+
+// Whether another record could start at this offset, after these.
+pub spec fn has_room_at(earlier: [Found], offset: Int) -> Bool {
+  earlier.size == 0 or earlier[earlier.size - 1].offset + 21 <= offset
 }
 
 pub spec fn records_in(trace: [u8]) -> List<Found> {
@@ -66,7 +78,9 @@ proof fn records_are_kept(trace: [u8], from: Int, end: Int) {
     (at < records_before(trace, from).size) == (found.offset < from)
   }
 
-  claim if every at in from..end { record_at(trace, at) is none } {
+  claim if every at in from..end {
+    record_at(trace, at) is none or not has_room_at(records_before(trace, from), at)
+  } {
     records_before(trace, end) == records_before(trace, from)
   }
 
@@ -76,12 +90,22 @@ proof fn records_are_kept(trace: [u8], from: Int, end: Int) {
 // A search from `from` finds the next of the trace's records, or none if there are no more.
 pub proof fn records_are_found_in_turn(trace: [u8], from: Size, next: Found?) {
   require from <= trace.size <= 1 << 48, next == next_record(trace, from)
+  require has_room_at(records_before(trace, from), from)
 
   spec count = records_before(trace, from).size
   claim count <= records_in(trace).size and next == records_in(trace).get(count)
-  claim if next is some(found) { records_before(trace, found.offset + 1).size == count + 1 }
+  claim if next is some(found) { records_before(trace, found.offset + 21).size == count + 1 }
+  claim if next is some(found) {
+    has_room_at(records_before(trace, found.offset + 21), found.offset + 21)
+  }
 
-  if next is some(found) { records_are_kept(trace, from, found.offset) }
+  if next is some(found) {
+    records_are_kept(trace, from, found.offset)
+    records_are_kept(trace, found.offset + 1, found.offset + 21)
+    records_are_kept(trace, found.offset + 21, trace.size)
+  } else {
+    records_are_kept(trace, from, trace.size)
+  }
 }
 
 // A file that's cut off has just the records that end before the cut.
@@ -113,6 +137,30 @@ pub proof fn an_undamaged_trace_has_just_its_own_records(trace: [u8], cut: Size)
   spec found = records_in(trace[..cut])
   claim found.size == cut / 24
   claim every n in 0..found.size { found[n].offset == n * 24 }
+
+  undamaged_records_are_end_to_end(trace, max(cut - 23, 0))
+  a_cut_moves_the_end(trace, cut, cut)
+}
+
+proof fn undamaged_records_are_end_to_end(trace: [u8], end: Int) {
+  require 0 <= end <= trace.size <= 1 << 48, is_undamaged(trace)
+  decreases end
+
+  spec found = records_before(trace, end)
+  claim found.size == (end + 23) / 24
+  claim every n in 0..found.size { found[n].offset == n * 24 }
+
+  if end > 0 {
+    undamaged_records_are_end_to_end(trace, end - 1)
+
+    // The next record's R would have to be this one's T, its kind or its number of blocks.
+    (offset, next) = (end - 1, (end - 1) / 24 + 1)
+    prove if offset % 24 >= 21 and next * 24 < trace.size {
+      record_at(trace, next * 24) is not none and trace[next * 24] == 'R'
+    }
+
+    prove if offset % 24 >= 21 { record_at(trace, offset) is none }
+  }
 }
 
 spec fn is_undamaged(trace: [u8]) -> Bool {

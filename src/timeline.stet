@@ -45,23 +45,22 @@ pub fn rows_of(trace: [u8]) -> List<Row>? {
   first = try scan.next_record(trace, 0)
   var timeline = Timeline.begin(first, proof_only(records))
 
-  // Each search starts inside the last record. If that lost its last byte, it may have been
-  // completed by an equal byte of the next one, and then the two overlap.
   var start = first.offset
   spec var at = 0
-  while scan.next_record(trace, start + 1) is some(found) {
+  while scan.next_record(trace, start + scan.min_spacing) is some(found) {
     // The timeline is right as far as the record that starts at `start`, and none was passed over.
     invariant timeline.is_at(records, at) and start == records[at].offset
-    invariant scan.records_before(trace, start + 1).size == at + 1
+    invariant scan.records_before(trace, start + 21).size == at + 1
+    invariant scan.has_room_at(scan.records_before(trace, start + 21), start + 21)
     decreases trace.size - start
 
-    proof scan.records_are_found_in_turn(trace, start + 1, found)
+    proof scan.records_are_found_in_turn(trace, start + 21, found)
     timeline.resume(start + record_size, found, proof_only(records), proof_only(at))
     start = found.offset
     spec at += 1
   }
 
-  proof scan.records_are_found_in_turn(trace, start + 1, none)
+  proof scan.records_are_found_in_turn(trace, start + 21, none)
   timeline.finish(start + record_size, trace.size, proof_only(records))
   take timeline.rows
 }

@@ -122,6 +122,18 @@ test "a record that lost a last byte of R doesn't hide the next record" {
   expect outline(trace) == "0 0001, 68 0000, 2000 0010, 2000 0010"
 }
 
+test "nor does one that lost a last RT or RTC" {
+  (lost, sequence): (Int, u32) = each((2, 43_319), (3, 1_728_702))
+  overlapped = trace_of([change(sequence, 68, 1, :clear)])
+  expect overlapped[24 - lost..] == "RTC".bytes[..lost]
+  trace = concat([
+    trace_of([snapshot(sequence - 1, 0, 0b0001)]),
+    overlapped[..24 - lost],
+    trace_of([change(sequence + 1, 2000, 2, :occupied)]),
+  ])
+  expect outline(trace) == "0 0001, 68 0000, 2000 0010, 2000 0010"
+}
+
 test "the end of one record and the start of the next don't make a third" {
   // These blocks spell the start of a snapshot, and the sequence number serves as its checksum.
   first = Record { ..snapshot(944_067_338, 0, 0x4053_5452), block_count: 64, boot: 7 }
