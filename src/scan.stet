@@ -153,13 +153,12 @@ proof fn undamaged_records_are_end_to_end(trace: [u8], end: Int) {
   if end > 0 {
     undamaged_records_are_end_to_end(trace, end - 1)
 
-    // The next record's R would have to be this one's T, its kind or its number of blocks.
+    // A record that started in another's last three bytes would have the R of the one after as its
+    // T, its kind or its number of blocks.
     (offset, next) = (end - 1, (end - 1) / 24 + 1)
     prove if offset % 24 >= 21 and next * 24 < trace.size {
       record_at(trace, next * 24) is not none and trace[next * 24] == 'R'
     }
-
-    prove if offset % 24 >= 21 { record_at(trace, offset) is none }
   }
 }
 

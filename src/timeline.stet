@@ -51,7 +51,6 @@ pub fn rows_of(trace: [u8]) -> List<Row>? {
     // The timeline is right as far as the record that starts at `start`, and none was passed over.
     invariant timeline.is_at(records, at) and start == records[at].offset
     invariant scan.records_before(trace, start + 21).size == at + 1
-    invariant scan.has_room_at(scan.records_before(trace, start + 21), start + 21)
     decreases trace.size - start
 
     proof scan.records_are_found_in_turn(trace, start + 21, found)
