@@ -45,7 +45,7 @@ The proofs follow a trace from its bytes to its rows. A row is a time, a record'
 - Between one intact record and the next, the blocks are shown just when a snapshot and an unbroken run of changes give them, the next record follows directly, and no contradiction reaches back that far. Any unreadable bytes or missing record there make all unknown. (rules)
 - Time never goes back, and an uncertain time is never followed by a certain one. A restart, a repeated, late or overdue record, and a new number of blocks each make it uncertain. After a restart, it goes on by the new counter. (timeline, continuity)
 - A file that's cut off has the whole file's rows, down to the last snapshot or change row whose record ends before the cut. (cuts)
-- Once the timeline is written, the exit code is 0 if the trace has no fault, and 1 if it has any. (main, rules)
+- Given valid options that don't ask for help, it only exits with 0 or 1 after it has passed all the rows to the printer, and that has finished. The code is then 0 if the trace has no fault, and 1 if it has any. NOTES.md says what counts as one. (main, rules)
 - In the text made for a row's blocks, each block's column has that block's `#`, `.` or `?`. (report)
 - Working out the rows always ends, and no input makes this program's own code overflow or read out of range. The one exception is checked at run time: it stops if a trace covers 292 million years.
 
@@ -58,7 +58,7 @@ These three assume that the controller wrote at most 2³¹ records, and never us
 
 ## What's only tested
 - The rest of the printed text: that each row is printed once and under the right heading, the digits of its time and its record's number, and the words for its cause. Generated rows, and each block of every size of ride, are printed and read back.
-- That the command reads the file or standard input and goes on to write its timeline, and its options and messages.
+- That the command reads all of the file or standard input, and its options and messages.
 - Speed, on a month of records. Memory is only measured by hand.
 
 Generated rides also check the rows without the model. They have from 1 to 64 blocks and every kind of fault, are cut at random, and are compared with what really happened. The samples come from a separate writer.

@@ -22,6 +22,12 @@ fn main() -> u8 {
   claim before timeline.rows_of(trace) { last read_trace(_) returned read and read == trace }
   claim before report.write(rows, _) { last timeline.rows_of(_) returned found and found == rows }
 
+  // Once the options ask for a timeline, exit codes 0 and 1 mean that it was written.
+  claim cli.read<Options> called
+  claim if result <= 1 {
+    after cli.read<Options>(_) returned _ { report.write returned _ }
+  }
+
   // Once it's worked out, the exit code says whether it has a fault, unless the output was lost.
   claim every timeline.rows_of(_) returned found {
     match found {
