@@ -9,7 +9,7 @@ A trace is a series of 24-byte records. There is no file header, and each record
 | 3 | 1 | block count | How many blocks the ride has, from 1 to 64. They are numbered from 1. |
 | 4 | 2 | boot | Changes each time the controller starts. |
 | 6 | 2 | counter | The timestamp, in milliseconds. It starts at 0 when the controller does, and rolls over from 65,535 to 0. |
-| 8 | 4 | sequence | One more than the last record's. It rolls over from 4,294,967,295 to 0. |
+| 8 | 4 | sequence | One more than the last record's. It rolls over from 4,294,967,295 to 0, and may begin anywhere when the controller starts. |
 | 12 | 8 | payload | See below. |
 | 20 | 4 | checksum | The CRC-32 of bytes 0 to 19, as in gzip and PNG. |
 
@@ -21,6 +21,7 @@ A record that breaks any of this is damaged, even if its checksum matches.
 ## What the controller promises
 - Every change of a block gets a change record. A snapshot only repeats what the changes have said.
 - Two records in a row are never more than 2,000 ms apart. The controller keeps to this by writing a snapshot at least that often.
+- No two starts get the same boot number while one trace is being recorded. The controller keeps to this by counting its starts, in memory that outlasts a power cut.
 
 ## An example
 Six blocks, in boot 7. Record 1000 says that blocks 1 and 4 are occupied, with the counter at 65,000. Record 1001 comes 1,250 ms later, after a rollover, and says that block 2 has become occupied.

@@ -3,7 +3,7 @@
 ## Open questions
 - **Should an intact change show while occupancy is unknown?** It's a fact about one block, and an investigator might want it. But the spec says that every block shows as unknown until the next snapshot, so such changes aren't printed.
 - **Can a real controller promise a record every 2 seconds?** The spec doesn't say how to tell whether a gap could hide a rollover, so FORMAT.md asks for that promise. If a controller stalls for a whole rollover and then goes on with the next sequence number, nothing in the trace shows it.
-- **Can a boot number come round again?** FORMAT.md only says that it changes at each start. If it went back to an earlier value, and every record in between were lost, the two boots could pass for one, and an unmarked time could be wrong. The program takes equal boot numbers to mean one boot.
+- **Can a real controller count its starts?** FORMAT.md asks it never to use a boot number twice in one trace. If it did, and every record in between were lost, nothing in the trace would tell the two boots apart, and an unmarked time could be wrong.
 
 ## Rules that must always hold
 1. A block is never shown as occupied or clear on a guess.

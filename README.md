@@ -54,7 +54,7 @@ The proofs follow a trace from its bytes to its rows. A row is a time, a record'
 - A time with no `~` is the true time since the first intact record. (truth)
 - From one record to a later one with the same boot and number of blocks, a gap is always noticed, and makes the time uncertain exactly when it could hide a rollover. (continuity)
 
-These three assume that the controller wrote at most 2³¹ records, and never used a boot number again. They also assume that whatever passes for a record is one that it wrote. Damage to several bytes can pass the checksum, about once in four billion times.
+These three assume that the controller wrote at most 2³¹ records, and that damage hasn't made up a record that it never wrote. Damage to several bytes can pass the checksum, about once in four billion times.
 
 ## What's only tested
 - The rest of the printed text: that each row is printed once and under the right heading, the digits of its time and its record's number, and the words for its cause. Generated rows, and each block of every size of ride, are printed and read back.
