@@ -1,6 +1,9 @@
 # Notes
 
 ## Open questions
+- **Should a late or repeated snapshot be shown?** Records are taken in the file's order. So if an old snapshot comes again, its blocks are printed below newer ones, after a warning, at a `~` time that can be 65 seconds on. At the end of a file, they look like the ride's final state. The other way is to show unknown until the records catch up, which would hide the older half of a trace whose halves were swapped.
+- **Should stray bytes or a stall excuse a contradiction?** Today they do, even if no sequence number is missing, and the rows before them stand. That's right if the change went unrecorded during the fault. If it came earlier, the rows since the last snapshot are wrong, for up to 2 seconds. The other way is to make those unknown too, which would hide the last changes before the fault.
+- **Should a read that fails midway count as a cut?** Today nothing is printed, and the exit code is 2. The other way is to print what was read, as for a file that's cut off.
 - **Should an intact change show while occupancy is unknown?** It's a fact about one block, and an investigator might want it. But the spec says that every block shows as unknown until the next snapshot, so such changes aren't printed.
 - **Can a real controller promise a record every 2 seconds?** The spec doesn't say how to tell whether a gap could hide a rollover, so FORMAT.md asks for that promise. If a controller stalls for a whole rollover and then goes on with the next sequence number, nothing in the trace shows it.
 - **Can a real controller count its starts?** FORMAT.md asks it never to use a boot number twice in one trace. If it did, and every record in between were lost, nothing in the trace would tell the two boots apart, and an unmarked time could be wrong.
@@ -18,10 +21,12 @@
 - A snapshot only gets a row if it ends an unknown stretch or starts the timeline.
 - Stray bytes count as a damaged record, even if no sequence number is missing.
 - A record contradicts the ones before it if it's a snapshot that differs from them, or a change to the state that its block is already in. The unrecorded change could have come at any time since the snapshot before, so all is unknown from that snapshot on, and the changes since it aren't printed.
-- Only a record that directly follows the one before can contradict it. After a gap or stray bytes, what was lost may explain the difference, so the earlier rows stand.
+- Contradictions are only looked for while the blocks are known. So one before the first snapshot isn't a fault, and after any other fault the earlier rows stand.
 - A record that lost up to three last bytes still counts as intact if the next record begins with the same bytes. That isn't a fault. If it lost more, and the next still happens to complete it (at most once in four billion times), it's the next that shows as damaged.
-- These are treated like a gap that could hide a rollover: a restart, a record that's repeated or out of order, one that comes later than the controller promises, and a new number of blocks. Their uncertain times may be too long as well as too short. Records are never reordered.
+- These are treated like a gap that could hide a rollover: a restart, a record that's repeated or out of order, one that comes later than the controller promises, and a new number of blocks. Their uncertain times may be too long as well as too short. Records are never reordered, so one that's called missing may be elsewhere in the file.
+- Between two intact records, only one such fault or gap is named. After a restart, say, any missing records aren't listed.
 - A sequence number that's 2³¹ or more ahead counts as out of order.
 - After a restart, time goes on from the last record by the new counter's value. The time that the controller was off is left out.
 - A new number of blocks gets a new heading.
+- Fewer than 24 bytes after the last intact record are called a cut, whatever they hold. More are called unreadable, even if the file is also cut.
 - A cut exactly between two records looks like the end of the trace, and isn't a fault. The timeline says nothing about the time after its last row.

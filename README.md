@@ -30,10 +30,11 @@ With no file, or `-`, it reads standard input. Time runs down the page, and each
 | 1 | It was printed, and marks a fault: a gap, damage, a cut, a restart, or a record that doesn't fit the ones before it. |
 | 2 | Nothing was printed: a wrong option, an unreadable file, or no intact record. |
 | 3 | The output couldn't be written. |
+| 141 | Its reader stopped early, as with `\| head`. |
 
 samples/ has one made-up ride six ways: whole, missing, damaged, long-gap, restart and cut-off. Each `.trace` has its timeline beside it, and `python3 samples/make.py` writes the traces again.
 
-The whole trace is held in memory. A month of one record a second (62 MB) takes about a second and 140 MB.
+The whole trace is held in memory. A month of one record a second (62 MB) takes about a second and 140 MB. With 64 blocks and two faults after every record, it takes about 9 seconds and 490 MB.
 
 ## What's proved
 The proofs follow a trace from its bytes to its rows. A row is a time, a record's number, the blocks and a cause, before they're laid out as text. The names in brackets are files in src/.
@@ -50,7 +51,7 @@ The proofs follow a trace from its bytes to its rows. A row is a time, a record'
 - Working out the rows always ends, and no input makes this program's own code overflow or read out of range. The one exception is checked at run time: it stops if a trace covers 292 million years.
 
 **For a controller that keeps FORMAT.md's promises,** however its records are lost, repeated or reordered, and whatever bytes come between them:
-- A block that's shown as occupied or clear really was so, from that row's record until the next row's. (truth)
+- A block that's shown as occupied or clear really was so, from that row's record until the next row's. The rows are in the order of the file, so that of a late or repeated record can show an earlier moment than those above it. (truth)
 - A time with no `~` is the true time since the first intact record. (truth)
 - From one record to a later one with the same boot and number of blocks, a gap is always noticed, and makes the time uncertain exactly when it could hide a rollover. (continuity)
 
