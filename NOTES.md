@@ -4,6 +4,7 @@
 - **Should a late or repeated snapshot be shown?** Records are taken in the file's order. So if an old snapshot comes again, its blocks are printed below newer ones, after a warning, at a `~` time that can be 65 seconds on. At the end of a file, they look like the ride's final state. The other way is to show unknown until the records catch up, which would hide the older half of a trace whose halves were swapped.
 - **Should stray bytes or a stall excuse a contradiction?** Today they do, even if no sequence number is missing, and the rows before them stand. That's right if the change went unrecorded during the fault. If it came earlier, the rows since the last snapshot are wrong, for up to 2 seconds. The other way is to make those unknown too, which would hide the last changes before the fault.
 - **Should a read that fails midway count as a cut?** Today nothing is printed, and the exit code is 2. The other way is to print what was read, as for a file that's cut off.
+- **Is it a fault if a record lost its last bytes, and the next one supplies them?** Today it isn't, since the record passes its checksum and the timeline is right. The other way is to count it as damage, which would warn that the file has lost bytes, but make the blocks unknown.
 - **Should an intact change show while occupancy is unknown?** It's a fact about one block, and an investigator might want it. But the spec says that every block shows as unknown until the next snapshot, so such changes aren't printed.
 - **Can a real controller promise a record every 2 seconds?** The spec doesn't say how to tell whether a gap could hide a rollover, so FORMAT.md asks for that promise. If a controller stalls for a whole rollover and then goes on with the next sequence number, nothing in the trace shows it.
 - **Can a real controller count its starts?** FORMAT.md asks it never to use a boot number twice in one trace. If it did, and every record in between were lost, nothing in the trace would tell the two boots apart, and an unmarked time could be wrong.
@@ -14,7 +15,7 @@
 3. Time never runs backward, however often the counter rolls over.
 4. A time that isn't marked uncertain is right. Once a gap could have hidden a whole rollover, every later time is marked.
 5. A file that's cut off still shows everything before the cut.
-6. Damage doesn't hide the intact records after it, and no file crashes the program.
+6. Damage doesn't hide the intact records after it, unless it passes the checksum, and no file crashes the program.
 
 ## Other rules
 - Blocks are unknown before the first snapshot. That isn't a fault.
