@@ -275,6 +275,20 @@ test "a file cut anywhere shows all that came before" (
   expect readings(before_cut) == expected_readings(ride, before_cut)
 }
 
+// Each time builds on the one before, so a slip in any would show in the last.
+fn last_point(records: [List<u8>]) -> Point? {
+  readings(records.join([])).first_where(reading => reading.reason is :last_record)?.point
+}
+
+test "a record that comes again changes no time" (steps: List<Step>, original: u16, delay: u16) {
+  var records =
+    ride_of([:intact(0, :take_snapshot)] + steps, 4, 0).arrivals.map(arrival => arrival.fact.bytes)
+  expected = last_point(records)
+  from = Int(original) % records.size
+  records.insert(from + 1 + Int(delay) % (records.size - from), records[from])
+  expect last_point(records) == expected
+}
+
 // Random steps seldom line two faults up, so this tries every order of a few.
 const menu: List<Step> = [
   :intact(700, :take_snapshot),

@@ -83,6 +83,35 @@ pub proof fn a_row_tells_the_truth(trace: [u8], rows: [Row], i: Int, ride: [Fact
   }
 }
 
+// Takes any two rows of one boot, however far apart they are and whatever is between them.
+pub proof fn rows_follow_the_ride(
+  trace: [u8],
+  rows: [Row],
+  above: Int,
+  below: Int,
+  ride: [Fact],
+  sources: [Int],
+) {
+  require rules.are_rows_of(rows, trace), 0 <= above < below < rows.size
+  require keeps_promises(ride), come_from(scan.records_in(trace), ride, sources)
+
+  spec earlier = sources[rules.record_of(trace, above)]
+  spec later = sources[rules.record_of(trace, below)]
+
+  require ride[earlier].record.boot == ride[later].record.boot
+
+  // The lower row never shows an earlier moment.
+  claim earlier <= later and ride[earlier].ms <= ride[later].ms
+
+  // Nor does it show the same moment anew, from a second copy of the record.
+  claim if earlier == later {
+    rules.record_of(trace, above) == rules.record_of(trace, below)
+  }
+
+  rules.the_rows_span_the_records(trace, rows, above)
+  rules.the_rows_span_the_records(trace, rows, below)
+}
+
 proof fn a_run_is_whole(
   records: [Found],
   first: Int,
