@@ -1,35 +1,30 @@
-// Compares an intact record with the one before it, to say what may have happened between them.
+// Compares a record with the last one used, to say what may have happened between them.
 import ./record { Record }
 
 pub const rollover_ms = 65_536
 pub const max_silence_ms = 2000  // The controller promises a record at least this often.
-
-// Sequence numbers roll over too, so a step of half their range or more counts as a step back.
-const max_sequence_step = (1 << 31) - 1
 
 // Why a record doesn't simply follow the one before it.
 pub type Break =
   | short_gap(Missing)  // Too few records are missing to hide a rollover.
   | long_gap(Missing)   // The time that passed could be whole rollovers more than it seems.
   | overdue             // The controller was silent for longer than it promises.
-  | out_of_order
   | restarted
   | block_count_changed
 
 // Sequence numbers, with both ends included.
 pub data Missing { first: u32, last: u32 }
 
+// Stale records are left out before this, so a sequence number is only ever taken to move forward.
 pub fn break_between(earlier: Record, later: Record) -> Break? {
   if later.boot != earlier.boot { return :restarted }
   if later.block_count != earlier.block_count { return :block_count_changed }
 
-  steps = Int(later.sequence -% earlier.sequence)
-  if steps == 0 or steps > max_sequence_step { return :out_of_order }
-
+  missing_count = Int(later.sequence -% earlier.sequence -% 1)
   elapsed = elapsed_ms(earlier, later)
-  longest_possible = steps * max_silence_ms
+  longest_possible = (missing_count + 1) * max_silence_ms
   if elapsed > longest_possible { return :overdue }
-  if steps == 1 { return none }
+  if missing_count == 0 { return none }
 
   missing = Missing { first: earlier.sequence +% 1, last: later.sequence -% 1 }
   if elapsed + rollover_ms <= longest_possible { :long_gap(missing) } else { :short_gap(missing) }
@@ -44,7 +39,7 @@ pub fn elapsed_ms(earlier: Record, later: Record) -> Int {
 pub fn Break.loses_time(self) -> Bool {
   match self {
     :short_gap(_) => false
-    :long_gap(_) | :overdue | :out_of_order | :restarted | :block_count_changed => true
+    :long_gap(_) | :overdue | :restarted | :block_count_changed => true
   }
 }
 

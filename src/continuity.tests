@@ -28,10 +28,6 @@ test "a gap can't excuse more time than its records could cover" {
   expect break_between(at(0, 0), at(2, 4001)) == :overdue
 }
 
-test "a repeated or earlier sequence number" {
-  expect break_between(at(7, 100), at(each(7, 6, 0, 2_147_483_655), 100)) == :out_of_order
-}
-
 test "a restart is noticed even if the sequence numbers line up" {
   later = Record { ..at(8, 300), boot: 2 }
   expect break_between(at(7, 100), later) == :restarted

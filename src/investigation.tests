@@ -157,6 +157,7 @@ type Reason =
   | no_snapshot_yet
   | last_record
   | unreadable(offset: Int, size: Int)
+  | stale(offset: Int, count: Int)
   | cut_off(offset: Int)
   | broken
   | contradicted(sequence: u32)
@@ -173,6 +174,7 @@ fn readings(trace: [u8]) -> List<Reading> {
       :no_snapshot_yet => :no_snapshot_yet
       :last_record => :last_record
       :fault(:unreadable(offset, size)) => :unreadable(offset, size)
+      :fault(:stale(offset, count)) => :stale(offset, count)
       :fault(:cut_off(offset)) => :cut_off(offset)
       :fault(:broken(_)) => :broken
       :fault(:contradicted(sequence)) => :contradicted(sequence)
@@ -190,6 +192,32 @@ fn has_one_length(earlier: Fact, later: Fact) -> Bool {
 
 fn unknown(point: Point, reason: Reason) -> Reading { Reading { point, bits: none, reason } }
 
+// Whether nothing as new from its boot came before it.
+fn is_news(intact: [Arrival], index: Int) -> Bool {
+  fact = intact[index].fact
+  intact[..index].all(
+    earlier => earlier.fact.boot != fact.boot or earlier.fact.number < fact.number
+  )
+}
+
+// What lies between the first of these and the offset `until`, given that the rest are stale.
+fn damage_in(arrivals: [Arrival], until: Int) -> List<Reason> {
+  var damage = List<Reason>(), run = 0
+  for index, arrival in arrivals {
+    end = arrival.start + 24
+    gap = (arrivals.get(index + 1)?.start else until) - end
+    if index > 0 { run += 1 }
+    if run > 0 and (gap > 0 or index == arrivals.size - 1) {
+      damage.push(:stale(arrivals[index + 1 - run].start, run))
+      run = 0
+    }
+
+    if gap > 0 { damage.push(:unreadable(end, gap)) }
+  }
+
+  damage
+}
+
 fn expected_readings(ride: Ride, trace: [u8]) -> List<Reading> {
   intact = ride.arrivals.filter(arrival => arrival.is_intact_in(trace))
   first = intact.first() else return []
@@ -200,15 +228,14 @@ fn expected_readings(ride: Ride, trace: [u8]) -> List<Reading> {
 
   // While the blocks are known: the latest snapshot, and the rows since, which may be taken back.
   var snapshot: Point? = none, pending = List<Reading>()
+  var last_used = 0
   for index, arrival in intact {
+    if not is_news(intact, index) { continue }
     fact = arrival.fact
     if index > 0 {
-      (earlier, end) = (intact[index - 1].fact, intact[index - 1].start + 24)
-      var faults = List<Reading>()
-      if arrival.start > end {
-        faults.push(unknown(point, :unreadable(end, arrival.start - end)))
-      }
-
+      earlier = intact[last_used].fact
+      var faults =
+        damage_in(intact[last_used..index], arrival.start).map(reason => unknown(point, reason))
       if fact.number != earlier.number + 1 or not has_one_length(earlier, fact) {
         faults.push(unknown(point, :broken))
       }
@@ -232,6 +259,7 @@ fn expected_readings(ride: Ride, trace: [u8]) -> List<Reading> {
     // Only a controller that breaks its promise can make an unmarked time wrong.
     if not time.is_uncertain and not ride.has_stalled { expect time.ms == fact.ms - first.fact.ms }
 
+    last_used = index
     point = Point { time, sequence: fact.sequence, block_count: fact.block_count }
     reading = Reading { point, bits: fact.bits, reason: :event(fact.event) }
     if fact.event is :snapshot(_) {
@@ -242,14 +270,14 @@ fn expected_readings(ride: Ride, trace: [u8]) -> List<Reading> {
     }
   }
 
-  last = intact[intact.size - 1]
+  last = intact[last_used]
   expected.append(pending)
   expected.push(Reading { point, bits: snapshot.map(_ => last.fact.bits), reason: :last_record })
-  (end, leftover) = (last.start + 24, trace.size - last.start - 24)
-  if leftover > 0 {
-    expected.push(
-      unknown(point, if leftover < 24 { :cut_off(end) } else { :unreadable(end, leftover) })
-    )
+  for reason in damage_in(intact[last_used..], trace.size) {
+    expected.push(unknown(point, match reason {
+      :unreadable(offset, size) if size < 24 and offset + size == trace.size => :cut_off(offset)
+      else => reason
+    }))
   }
 
   expected

@@ -58,7 +58,7 @@ test "each way for a record not to follow the last exits with 1" with scenarios 
       "records 3 to 98 are missing and could hide a rollover{uncertain}",
     ),
     (Record { ..next, counter: 2715 }, "the next record is overdue{uncertain}"),
-    (Record { ..next, sequence: 2 }, "the next record is repeated or out of order{uncertain}"),
+    (Record { ..next, sequence: 2 }, "1 late or repeated record at offset 48, left out"),
     (Record { ..next, boot: 2 }, "the controller restarted{uncertain}"),
     (Record { ..next, block_count: 5 }, "the number of blocks changed{uncertain}"),
     (snapshot(3, 1000, 0b0111), "record 3 shows that a change went unrecorded"),

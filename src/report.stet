@@ -105,6 +105,8 @@ fn cause_text(cause: Cause) -> Text {
 fn fault_text(fault: Fault) -> Text {
   match fault {
     :unreadable(offset, size) => "{size.with_noun("unreadable byte")} at offset {offset}"
+    :stale(offset, count) =>
+      "{count.with_noun("late or repeated record")} at offset {offset}, left out"
     :cut_off(offset) => "the file is cut off in the record at offset {offset}"
     :contradicted(sequence) => "record {sequence} shows that a change went unrecorded"
     :broken(found) => {
@@ -119,7 +121,6 @@ fn break_text(found: Break) -> Text {
     :short_gap(missing) => missing_text(missing)
     :long_gap(missing) => "{missing_text(missing)} and could hide a rollover"
     :overdue => "the next record is overdue"
-    :out_of_order => "the next record is repeated or out of order"
     :restarted => "the controller restarted"
     :block_count_changed => "the number of blocks changed"
   }

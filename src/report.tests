@@ -136,9 +136,9 @@ test "a new number of blocks gets a new heading" {
 
 test "each other fault has its own words" {
   expect fault_text(:unreadable(48, 1)) == "1 unreadable byte at offset 48"
+  expect fault_text(:stale(9600, 1200)) == "1,200 late or repeated records at offset 9600, left out"
   expect fault_text(:cut_off(72)) == "the file is cut off in the record at offset 72"
   expect fault_text(:contradicted(9)) == "record 9 shows that a change went unrecorded"
   expect break_text(:overdue) == "the next record is overdue"
-  expect break_text(:out_of_order) == "the next record is repeated or out of order"
   expect break_text(:restarted) == "the controller restarted"
 }

@@ -3,6 +3,7 @@ import ./continuity { Break }
 import ./model
 import ./record { Event, Record, record_size }
 import ./scan { Found }
+import ./sieve { Sieve }
 import ./track { Block, BlockCount, Occupancy, State }
 
 // Measured from the first intact record.
@@ -23,6 +24,7 @@ pub type Cause =
 
 pub type Fault =
   | unreadable(offset: Size, size: Size)
+  | stale(offset: Size, count: Size)  // Late or repeated records, one straight after another
   | cut_off(offset: Size)
   | broken(Break)
   | contradicted(sequence: u32)  // That record doesn't fit the ones before it.
@@ -44,6 +46,7 @@ pub fn rows_of(trace: [u8]) -> List<Row>? {
   proof scan.records_are_found_in_turn(trace, 0, scan.next_record(trace, 0))
   first = try scan.next_record(trace, 0)
   var timeline = Timeline.begin(first, proof_only(records))
+  var sieve = Sieve.begin(first.record)
 
   var start = first.offset
   spec var at = 0
@@ -54,13 +57,16 @@ pub fn rows_of(trace: [u8]) -> List<Row>? {
     decreases trace.size - start
 
     proof scan.records_are_found_in_turn(trace, start + 21, found)
-    timeline.resume(start + record_size, found, proof_only(records), proof_only(at))
+    if sieve.pass(start + record_size, found) is some(damage) {
+      timeline.resume(damage, found.record, proof_only(records), proof_only(at))
+    }
+
     start = found.offset
     spec at += 1
   }
 
   proof scan.records_are_found_in_turn(trace, start + 21, none)
-  timeline.finish(start + record_size, trace.size, proof_only(records))
+  timeline.finish(sieve.finish(start + record_size, trace.size), proof_only(records))
   take timeline.rows
 }
 
@@ -85,7 +91,7 @@ spec fn runs_forward(earlier: Time, later: Time) -> Bool {
   earlier.ms <= later.ms and (later.is_uncertain or not earlier.is_uncertain)
 }
 
-// `time` and `known` are as of the latest record.
+// `time` and `known` are as of the latest record that was used.
 type Timeline { rows: List<Row>, latest: Record, time: Time, known: Known? }
   claim is_sound(@rows)
   claim if @rows.last() is some(row) {
@@ -124,34 +130,28 @@ fn Timeline.begin(first: Found, records: ProofOnly<List<Found>>) -> Timeline {
   timeline
 }
 
-// Goes on from the latest record, which ends at the offset `end`, to the next that's intact.
+// Goes on from the latest record, past any damage, to the next that's used.
 fn Timeline.resume(
   edit self,
-  end: Size,
-  next: Found,
+  damage: [Fault],
+  next: Record,
   records: ProofOnly<List<Found>>,
   at: ProofOnly<Int>,
 ) {
-  proved require @is_at(records, at), end == records[at].offset + 24, records.get(at + 1) == next
+  proved require @is_at(records, at), records.get(at + 1)?.record == next
   claim @is_at(records, at + 1)
 
   proof model.settled_lines_stay(records, at)
-  if next.offset > end { @lose_track(:unreadable(end, next.offset - end)) }
-  @add(next.record)
+  for fault in damage { @lose_track(fault) }
+  @add(next)
 }
 
-// The last record ends at the offset `end`, and the file at `size`.
-fn Timeline.finish(edit self, end: Size, size: Size, records: ProofOnly<List<Found>>) {
-  proved require @is_at(records, records.size - 1), end == records[records.size - 1].offset + 24
-  claim model.are_lines(@rows, model.lines_of(records, size), records)
+// Takes the damage after the last record used.
+fn Timeline.finish(edit self, damage: [Fault], records: ProofOnly<List<Found>>) {
+  proved require @is_at(records, records.size - 1)
 
   @remark(:last_record)
-  leftover = size - end
-  if leftover >= record_size {
-    @lose_track(:unreadable(end, leftover))
-  } else if leftover > 0 {
-    @lose_track(:cut_off(end))
-  }
+  for fault in damage { @lose_track(fault) }
 }
 
 fn Timeline.add(edit self, next: Record) {

@@ -111,6 +111,42 @@ test "so does a change to the state that a block is already in" {
   expect faults(trace) == [:contradicted(12)]
 }
 
+test "a record is stale unless it's less than half the sequence numbers ahead" {
+  last: u32 = each(7, 2_147_483_648, 4_294_967_295)
+  step: u32 = each(0, 1, 2_147_483_647, 2_147_483_648, 4_294_967_295)
+  trace = trace_of([snapshot(last, 0, 0b0001), snapshot(last +% step, 500, 0b0001)])
+  expect (faults(trace) == [:stale(24, 1)]) == (step is not 1 | 2_147_483_647)
+}
+
+test "a stale record doesn't move the mark that later ones are held to" {
+  trace = trace_of([0, 4, 1, 2, 3, 4, 5].map(at => ride[at]))
+  expect faults(trace)[1..] == [:stale(48, 4)]
+  expect outline(trace) == "0 0001, 0 ????, 2000 0110, 2000 ????, 2500 ????"
+}
+
+test "stale records on either side of one that's used get a row each" {
+  trace = trace_of([0, 0, 1, 1, 2].map(at => ride[at]))
+  expect faults(trace) == [:stale(24, 1), :stale(72, 1)]
+}
+
+test "stray bytes before a last stale record follow the last intact record too" {
+  trace = concat([trace_of(ride[..2]), "x", trace_of(ride[..1]), [u8(0xff); 24]])
+  expect outline(trace) == "0 0001, 500 0011, 500 0011, 500 ????, 500 ????, 500 ????"
+  expect faults(trace) == [:unreadable(48, 1), :stale(49, 1), :unreadable(73, 24)]
+}
+
+test "a stale record excuses a contradiction" {
+  trace = trace_of(ride[..2] + [ride[0], snapshot(12, 464, 0b1000)])
+  expect outline(trace) == "0 0001, 500 0011, 500 ????, 1000 1000, 1000 1000"
+  expect faults(trace) == [:stale(48, 1)]
+}
+
+test "stale records that overlap share a row" {
+  overlapped = trace_of([change(2, 68, 1, :clear)])
+  newest = trace_of([snapshot(3, 100, 0b0000)])
+  expect faults(concat([newest, overlapped[..23], overlapped])) == [:stale(24, 2)]
+}
+
 test "a record that lost a last byte of R doesn't hide the next record" {
   overlapped = trace_of([change(2, 68, 1, :clear)])
   expect overlapped[23] == 'R'

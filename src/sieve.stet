@@ -1,0 +1,54 @@
+// Leaves out the stale records, which are late or repeated, and lists the damage between the rest.
+import ./record { Record, record_size }
+import ./scan { Found }
+import ./timeline { Fault }
+
+// Sequence numbers roll over, so a step of half their range or more counts as a step back.
+const max_sequence_step = (1 << 31) - 1
+
+pub type Sieve {
+  last_used: Map<u16, u32>,  // The sequence number of the last record used, for each boot
+  damage: List<Fault>,       // Since the last record used, in the file's order
+}
+
+// A trace's first record is always used.
+pub fn Sieve.begin(first: Record) -> Sieve {
+  Sieve { last_used: Map.of_pairs([(first.boot, first.sequence)]), damage: [] }
+}
+
+// Takes the intact record after the one that ends at the offset `end`. Returns none if it's stale,
+// and otherwise the damage between it and the last record used.
+pub fn Sieve.pass(edit self, end: Size, next: Found) -> List<Fault>? {
+  if next.offset > end { @damage.push(:unreadable(end, next.offset - end)) }
+  if @last_used.get(next.record.boot) is some(last) and not is_ahead(next.record.sequence, last) {
+    @leave_out(next.offset)
+    return none
+  }
+
+  @last_used[next.record.boot] = next.record.sequence
+  replace(edit @damage, [])
+}
+
+// Returns the damage after the last record used. The last that's intact ends at the offset `end`,
+// and the file at `size`.
+pub fn Sieve.finish(take self, end: Size, size: Size) -> List<Fault> {
+  var damage = take @damage
+  leftover = size - end
+  if leftover >= record_size {
+    damage.push(:unreadable(end, leftover))
+  } else if leftover > 0 {
+    damage.push(:cut_off(end))
+  }
+
+  damage
+}
+
+fn is_ahead(sequence: u32, last: u32) -> Bool { 1 <= sequence -% last <= max_sequence_step }
+
+fn Sieve.leave_out(edit self, offset: Size) {
+  if @damage.last() is some(:stale(start, count)) {
+    @damage[@damage.size - 1] = :stale(start, count + 1)
+  } else {
+    @damage.push(:stale(offset, 1))
+  }
+}
