@@ -92,6 +92,6 @@ pub proof fn odd_records_lose_time(earlier: Record, later: Record) {
   // A gap names just the records between the two.
   claim if break_between(earlier, later) is some(:short_gap(missing) | :long_gap(missing)) {
     missing.first == (earlier.sequence + 1) % (1 << 32)
-      and missing.last == (earlier.sequence + steps - 1) % (1 << 32)
+      and missing.last == (earlier.sequence + steps - 1).floor_mod(1 << 32)
   }
 }

@@ -2,7 +2,8 @@
 // are here.
 import ./model
 import ./rules
-import ./scan { Found }
+import ./scan
+import ./selection { Used }
 import ./timeline { Row }
 
 // Takes the row of a snapshot or a change whose record ends before the cut. The file that's cut off
@@ -17,8 +18,9 @@ pub proof fn a_cut_loses_no_row(trace: [u8], rows: [Row], i: Int, cut: Size, cut
 
   claim i < cut_rows.size and every above in 0..i + 1 { cut_rows[above] == rows[above] }
 
-  (records, kept) = (scan.records_in(trace), scan.records_in(trace[..cut]))
-  scan.a_cut_keeps_whole_records(trace, cut)
+  (records, kept) = (rules.used_in(trace), rules.used_in(trace[..cut]))
+  rules.the_rows_span_the_records(trace, rows, i)
+  a_cut_keeps_used_records(trace, cut, rules.place_of(trace, i))
   a_line_was_there(records, kept.size - 1, records.size - 1, i)
   later_records_are_ignored(kept, records, kept.size - 1)
   prove every at in 0..kept.size {
@@ -29,7 +31,23 @@ pub proof fn a_cut_loses_no_row(trace: [u8], rows: [Row], i: Int, cut: Size, cut
   }
 }
 
-proof fn later_records_are_ignored(kept: [Found], records: [Found], at: Int) {
+proof fn a_cut_keeps_used_records(trace: [u8], cut: Size, at: Int) {
+  require cut <= trace.size <= 1 << 48, 0 <= at < rules.used_in(trace).size
+
+  spec records = scan.records_in(trace)
+
+  require records.get(rules.used_in(trace)[at].index) is some(found) and found.offset + 24 <= cut
+
+  claim rules.used_in(trace[..cut]).is_prefix_of(rules.used_in(trace))
+  claim at < rules.used_in(trace[..cut]).size
+
+  kept = scan.records_in(trace[..cut])
+  scan.a_cut_keeps_whole_records(trace, cut)
+  selection.later_records_are_ignored(kept, records, kept.size)
+  selection.used_records_are_kept(records, kept.size, records.size)
+}
+
+proof fn later_records_are_ignored(kept: [Used], records: [Used], at: Int) {
   require kept.is_prefix_of(records), 0 <= at < kept.size
   decreases at
 
@@ -46,7 +64,7 @@ proof fn later_records_are_ignored(kept: [Found], records: [Found], at: Int) {
 }
 
 // The line of an event that's no later than the record `at` was already in its place by then.
-proof fn a_line_was_there(records: [Found], at: Int, last: Int, i: Int) {
+proof fn a_line_was_there(records: [Used], at: Int, last: Int, i: Int) {
   require 0 <= at <= last < records.size
 
   spec lines = model.lines_to(records, last)

@@ -1,33 +1,28 @@
-// A slow, plain statement of the rows that a trace's intact records call for. Only proofs use it.
+// A slow, plain statement of the rows that a trace's used records call for. Only proofs use it.
 // It's written apart from timeline.stet on purpose, so that one slip can't change both.
 import ./continuity
 import ./record { Event }
-import ./scan { Found }
-import ./timeline { Cause, Point, Row }
+import ./selection { Used }
+import ./timeline { Cause, Fault, Point, Row }
 import ./track { Occupancy }
 
 // A row, dated by the index of its record.
 pub spec data Line { at: Int, occupancy: Occupancy?, cause: Cause }
 
-// The bytes between this record and the one before. It's negative if they overlap.
-pub spec fn bytes_before(records: [Found], at: Int) -> Int {
-  require 1 <= at < records.size
-
-  records[at].offset - (records[at - 1].offset + 24)
-}
-
-pub spec fn break_before(records: [Found], at: Int) -> continuity.Break? {
+pub spec fn break_before(records: [Used], at: Int) -> continuity.Break? {
   require 1 <= at < records.size
 
   continuity.break_between(records[at - 1].record, records[at].record)
 }
 
 // Whether nothing is missing or damaged between this record and the one before.
-pub spec fn is_unbroken(records: [Found], at: Int) -> Bool {
-  1 <= at < records.size and bytes_before(records, at) <= 0 and break_before(records, at) is none
+pub spec fn is_unbroken(records: [Used], at: Int) -> Bool {
+  1 <= at < records.size
+    and records[at].damage_before.size == 0
+    and break_before(records, at) is none
 }
 
-pub spec fn ms_at(records: [Found], at: Int) -> Int {
+pub spec fn ms_at(records: [Used], at: Int) -> Int {
   require 0 <= at < records.size
   decreases at
 
@@ -35,7 +30,7 @@ pub spec fn ms_at(records: [Found], at: Int) -> Int {
   ms_at(records, at - 1) + continuity.elapsed_ms(records[at - 1].record, records[at].record)
 }
 
-pub spec fn is_uncertain_at(records: [Found], at: Int) -> Bool {
+pub spec fn is_uncertain_at(records: [Used], at: Int) -> Bool {
   require 0 <= at < records.size
   decreases at
 
@@ -45,7 +40,7 @@ pub spec fn is_uncertain_at(records: [Found], at: Int) -> Bool {
 }
 
 // What a snapshot and an unbroken run of changes since say, just after this record.
-pub spec fn occupancy_at(records: [Found], at: Int) -> Occupancy? {
+pub spec fn occupancy_at(records: [Used], at: Int) -> Occupancy? {
   require 0 <= at < records.size
   decreases at
 
@@ -62,7 +57,7 @@ pub spec fn occupancy_at(records: [Found], at: Int) -> Occupancy? {
 }
 
 // Whether this record shows that some change went unrecorded.
-pub spec fn is_contradiction(records: [Found], at: Int) -> Bool {
+pub spec fn is_contradiction(records: [Used], at: Int) -> Bool {
   is_unbroken(records, at)
     and occupancy_at(records, at - 1) is some(before)
     and match records[at].record.event {
@@ -72,7 +67,7 @@ pub spec fn is_contradiction(records: [Found], at: Int) -> Bool {
 }
 
 // The latest snapshot up to this record, or the first record if there's none.
-pub spec fn snapshot_for(records: [Found], at: Int) -> Int {
+pub spec fn snapshot_for(records: [Used], at: Int) -> Int {
   require 0 <= at < records.size
   decreases at
 
@@ -86,7 +81,7 @@ pub spec fn snapshot_for(records: [Found], at: Int) -> Int {
 }
 
 // The lines as of the record `at`, before anything is known of what follows it.
-pub spec fn lines_to(records: [Found], at: Int) -> List<Line> {
+pub spec fn lines_to(records: [Used], at: Int) -> List<Line> {
   require 0 <= at < records.size
   decreases at
 
@@ -100,34 +95,32 @@ pub spec fn lines_to(records: [Found], at: Int) -> List<Line> {
   lines_to(records, at - 1) + gap_lines(records, at) + event_lines(records, at)
 }
 
-// The whole timeline of a trace that's `size` bytes long.
-pub spec fn lines_of(records: [Found], size: Size) -> List<Line> {
+// The whole timeline, given the damage after the last of these records.
+pub spec fn lines_of(records: [Used], last_damage: [Fault]) -> List<Line> {
   require records.size > 0
 
   at = records.size - 1
   last = Line { at, occupancy: occupancy_at(records, at), cause: :last_record }
-  lines_to(records, at) + [last] + tail_lines(records, size)
+  lines_to(records, at) + [last] + damage_lines(at, last_damage)
 }
 
 pub spec fn unknown(at: Int, cause: Cause) -> Line { Line { at, occupancy: none, cause } }
 
-pub spec fn opening_lines(first: Found) -> List<Line> {
-  var lines = List<Line>()
-  if first.offset > 0 { lines.push(unknown(0, :fault(:unreadable(0, first.offset)))) }
+pub spec fn damage_lines(at: Int, damage: [Fault]) -> List<Line> {
+  damage.map(fault => unknown(at, :fault(fault)))
+}
+
+pub spec fn opening_lines(first: Used) -> List<Line> {
+  var lines = damage_lines(0, first.damage_before)
   if first.record.event is not :snapshot(_) { lines.push(unknown(0, :no_snapshot_yet)) }
   lines
 }
 
 // What's wrong just before the record `at`, which is dated from the record before it.
-pub spec fn gap_lines(records: [Found], at: Int) -> List<Line> {
+pub spec fn gap_lines(records: [Used], at: Int) -> List<Line> {
   require 1 <= at < records.size
 
-  var lines = List<Line>()
-  skipped = bytes_before(records, at)
-  if skipped > 0 {
-    lines.push(unknown(at - 1, :fault(:unreadable(records[at - 1].offset + 24, skipped))))
-  }
-
+  var lines = damage_lines(at - 1, records[at].damage_before)
   if break_before(records, at) is some(found) {
     lines.push(unknown(at - 1, :fault(:broken(found))))
   }
@@ -136,7 +129,7 @@ pub spec fn gap_lines(records: [Found], at: Int) -> List<Line> {
 }
 
 // A record has a line of its own if it leaves the blocks known, unless it only repeats them.
-pub spec fn event_lines(records: [Found], at: Int) -> List<Line> {
+pub spec fn event_lines(records: [Used], at: Int) -> List<Line> {
   require 0 <= at < records.size
 
   occupancy = occupancy_at(records, at)
@@ -148,16 +141,7 @@ pub spec fn event_lines(records: [Found], at: Int) -> List<Line> {
   }
 }
 
-pub spec fn tail_lines(records: [Found], size: Size) -> List<Line> {
-  require records.size > 0
-
-  at = records.size - 1
-  end = records[at].offset + 24
-  if end >= size { return [] }
-  [unknown(at, :fault(if size - end < 24 { :cut_off(end) } else { :unreadable(end, size - end) }))]
-}
-
-pub spec fn is_point_at(point: Point, records: [Found], at: Int) -> Bool {
+pub spec fn is_point_at(point: Point, records: [Used], at: Int) -> Bool {
   0 <= at < records.size
     and point.time.ms == ms_at(records, at)
     and point.time.is_uncertain == is_uncertain_at(records, at)
@@ -166,18 +150,18 @@ pub spec fn is_point_at(point: Point, records: [Found], at: Int) -> Bool {
 }
 
 // Whether the rows are just these lines.
-pub spec fn are_lines(rows: [Row], lines: [Line], records: [Found]) -> Bool {
+pub spec fn are_lines(rows: [Row], lines: [Line], records: [Used]) -> Bool {
   rows.size == lines.size and every i in 0..rows.size { is_line(rows[i], lines[i], records) }
 }
 
-pub spec fn is_line(row: Row, line: Line, records: [Found]) -> Bool {
+pub spec fn is_line(row: Row, line: Line, records: [Used]) -> Bool {
   is_point_at(row.point, records, line.at)
     and row.occupancy == line.occupancy
     and row.cause == line.cause
 }
 
 // Only a contradiction takes lines back, and never those up to the snapshot before it.
-pub proof fn settled_lines_stay(records: [Found], at: Int) {
+pub proof fn settled_lines_stay(records: [Used], at: Int) {
   require 0 <= at < records.size
   decreases at
 

@@ -1,6 +1,7 @@
 // NOTES.md's rules, proved of the rows of any file at all. Only proofs are here.
 import ./model { Line }
-import ./scan { Found }
+import ./scan
+import ./selection { Used }
 import ./timeline { Row }
 import ./track { Occupancy }
 
@@ -9,45 +10,86 @@ pub spec fn are_rows_of(rows: [Row], trace: [u8]) -> Bool {
   trace.size <= 1 << 48 and timeline.rows_of(trace) is some(found) and found == rows
 }
 
-// The index of the intact record that dates the row `i`. Past the last row, it's the last record's.
+pub spec fn used_in(trace: [u8]) -> List<Used> {
+  require trace.size <= 1 << 48
+
+  selection.used_in(scan.records_in(trace))
+}
+
+// The index, among those used, of the record that dates the row `i`. Past the last row, it's the
+// last one's.
+pub spec fn place_of(trace: [u8], i: Int) -> Int {
+  require trace.size <= 1 << 48
+
+  used = used_in(trace)
+  if used.size == 0 { return 0 }
+  last_damage = selection.last_damage(scan.records_in(trace), trace.size)
+  model.lines_of(used, last_damage).get(i)?.at else used.size - 1
+}
+
+// That record's index among all that are intact.
 pub spec fn record_of(trace: [u8], i: Int) -> Int {
   require trace.size <= 1 << 48
 
-  records = scan.records_in(trace)
-  if records.size == 0 { return 0 }
-  model.lines_of(records, trace.size).get(i)?.at else records.size - 1
+  used_in(trace).get(place_of(trace, i))?.index else 0
 }
 
-// Rules 5 and 6: the rows run from the first intact record to the last, whatever is between.
+// Rules 5 and 6: the rows run from the first intact record to the last that's used, whatever is
+// between.
 pub proof fn the_rows_span_the_records(trace: [u8], rows: [Row], i: Int) {
   require are_rows_of(rows, trace), 0 <= i < rows.size
 
-  spec records = scan.records_in(trace)
-  spec at = record_of(trace, i)
-  claim record_of(trace, 0) == 0 and record_of(trace, rows.size - 1) == records.size - 1
-  claim 0 <= at <= record_of(trace, i + 1) < records.size
-  claim model.is_point_at(rows[i].point, records, at)
-  claim if rows[i].occupancy is some(shown) { model.occupancy_at(records, at) == shown }
+  spec used = used_in(trace)
+  spec at = place_of(trace, i)
+  claim place_of(trace, 0) == 0 and record_of(trace, 0) == 0
+  claim place_of(trace, rows.size - 1) == used.size - 1
+  claim 0 <= at <= place_of(trace, i + 1) < used.size
+  claim model.is_point_at(rows[i].point, used, at)
+  claim if rows[i].occupancy is some(shown) { model.occupancy_at(used, at) == shown }
 
-  lines_are_in_order(records, records.size - 1)
+  lines_are_in_order(used, used.size - 1)
 }
 
-// Rules 1 and 2: takes the time between any intact record and the next, and the row that holds
+// No row is dated from a stale record, or from one that's earlier in the file than a row above.
+pub proof fn the_rows_keep_the_order_of_the_file(trace: [u8], rows: [Row], above: Int, below: Int) {
+  require are_rows_of(rows, trace), 0 <= above <= below < rows.size
+  decreases below
+
+  spec records = scan.records_in(trace)
+  claim 0 <= record_of(trace, above) <= record_of(trace, below) < records.size
+  claim not selection.is_stale(records, record_of(trace, below))
+
+  selection.just_the_stale_are_left_out(records, records.size)
+  the_rows_span_the_records(trace, rows, below)
+  if above < below {
+    the_rows_span_the_records(trace, rows, below - 1)
+    the_rows_keep_the_order_of_the_file(trace, rows, above, below - 1)
+  }
+}
+
+// Rules 1 and 2: takes the time between any record that's used and the next, and the row that holds
 // then.
 pub proof fn unknown_lasts_from_a_fault_to_a_snapshot(trace: [u8], rows: [Row], i: Int, at: Int) {
   require are_rows_of(rows, trace), 0 <= i < rows.size
-  require record_of(trace, i) <= at < record_of(trace, i + 1)
+  require place_of(trace, i) <= at < place_of(trace, i + 1)
 
+  spec used = used_in(trace)
+  claim rows[i].occupancy == known_after(used, at, used.size - 1)
+
+  // Any unreadable bytes, however many, make it unknown. So does any stale or missing record.
   spec records = scan.records_in(trace)
-  claim rows[i].occupancy == known_after(records, at, records.size - 1)
-
-  // Any unreadable bytes, however many, make it unknown. So does any missing record.
-  claim if records[at + 1].offset > records[at].offset + 24
-      or records[at + 1].record.sequence != (records[at].record.sequence + 1) % (1 << 32) {
+  spec earlier = used[at].index
+  spec later = used[at + 1].index
+  claim if later != earlier + 1
+      or records[later].offset > records[earlier].offset + 24
+      or records[later].record.sequence != (records[earlier].record.sequence + 1) % (1 << 32) {
     rows[i].occupancy is none
   }
 
-  lines_hold(records, records.size - 1, i, at)
+  lines_are_in_order(used, used.size - 1)
+  lines_hold(used, used.size - 1, i, at)
+  selection.just_the_stale_are_left_out(records, records.size)
+  selection.damage_is_listed(records, records.size, at + 1)
 }
 
 // No fault goes unmarked, and none is made up. The exit code follows from this.
@@ -55,22 +97,26 @@ pub proof fn only_a_flawless_trace_has_no_fault(trace: [u8], rows: [Row]) {
   require are_rows_of(rows, trace)
 
   spec records = scan.records_in(trace)
-  spec last = records.size - 1
+  spec used = used_in(trace)
+  spec is_used_to_the_end = used[used.size - 1].index == records.size - 1
+    and records[records.size - 1].offset + 24 == trace.size
   claim (every row in rows { row.cause is not :fault(_) })
-    == (is_flawless_to(records, last) and records[last].offset + 24 == trace.size)
+    == (is_flawless_to(used, used.size - 1) and is_used_to_the_end)
 
-  faults_stay(records, last)
-  prove (rows[rows.size - 1].cause is :fault(_)) == (records[last].offset + 24 < trace.size)
+  faults_stay(used, used.size - 1)
+  selection.just_the_stale_are_left_out(records, records.size)
+  prove (selection.last_damage(records, trace.size).size == 0) == is_used_to_the_end
+  prove (rows[rows.size - 1].cause is :fault(_)) == not is_used_to_the_end
 }
 
-pub spec fn is_flawless_to(records: [Found], last: Int) -> Bool {
-  0 <= last < records.size and records[0].offset == 0 and every at in 1..last + 1 {
+pub spec fn is_flawless_to(records: [Used], last: Int) -> Bool {
+  0 <= last < records.size and records[0].damage_before.size == 0 and every at in 1..last + 1 {
     model.is_unbroken(records, at) and not model.is_contradiction(records, at)
   }
 }
 
 // What the records up to `last` say of the time between the record `at` and the next.
-pub spec fn known_after(records: [Found], at: Int, last: Int) -> Occupancy? {
+pub spec fn known_after(records: [Used], at: Int, last: Int) -> Occupancy? {
   if model.is_unbroken(records, at + 1) and not is_doubted(records, at, last) {
     model.occupancy_at(records, at)
   } else {
@@ -79,7 +125,7 @@ pub spec fn known_after(records: [Found], at: Int, last: Int) -> Occupancy? {
 }
 
 // Whether a contradiction comes later, with no snapshot before it to settle that time.
-pub spec fn is_doubted(records: [Found], at: Int, last: Int) -> Bool {
+pub spec fn is_doubted(records: [Used], at: Int, last: Int) -> Bool {
   any later in at + 1..last + 1 {
     model.is_contradiction(records, later) and model.snapshot_for(records, later - 1) <= at
   }
@@ -89,11 +135,11 @@ pub spec fn is_doubted(records: [Found], at: Int, last: Int) -> Bool {
 spec fn end_of(lines: [Line], i: Int, last: Int) -> Int { lines.get(i + 1)?.at else last }
 
 // The record whose lines the record `at` adds to.
-spec fn base_of(records: [Found], at: Int) -> Int {
+spec fn base_of(records: [Used], at: Int) -> Int {
   if model.is_contradiction(records, at) { model.snapshot_for(records, at - 1) } else { at - 1 }
 }
 
-proof fn lines_are_in_order(records: [Found], last: Int) {
+proof fn lines_are_in_order(records: [Used], last: Int) {
   require 0 <= last < records.size
   decreases last
 
@@ -109,7 +155,7 @@ proof fn lines_are_in_order(records: [Found], last: Int) {
   if last > 0 { lines_are_in_order(records, base_of(records, last)) }
 }
 
-proof fn lines_hold(records: [Found], last: Int, i: Int, at: Int) {
+proof fn lines_hold(records: [Used], last: Int, i: Int, at: Int) {
   require 0 <= last < records.size
 
   spec lines = model.lines_to(records, last)
@@ -124,7 +170,7 @@ proof fn lines_hold(records: [Found], last: Int, i: Int, at: Int) {
   if at < base { lines_hold(records, base, i, at) }
 }
 
-proof fn faults_stay(records: [Found], last: Int) {
+proof fn faults_stay(records: [Used], last: Int) {
   require 0 <= last < records.size
   decreases last
 

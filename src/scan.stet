@@ -45,6 +45,7 @@ pub spec fn records_before(trace: [u8], end: Int) -> List<Found> {
   require end <= trace.size <= 1 << 48
   decreases end
 
+  claim result.size <= max(end, 0)
   claim every found in result {
     found.offset < end
       and found.offset + 24 <= trace.size

@@ -1,6 +1,7 @@
 // Leaves out the stale records, which are late or repeated, and lists the damage between the rest.
 import ./record { Record, record_size }
 import ./scan { Found }
+import ./selection
 import ./timeline { Fault }
 
 // Sequence numbers roll over, so a step of half their range or more counts as a step back.
@@ -11,14 +12,42 @@ pub type Sieve {
   damage: List<Fault>,       // Since the last record used, in the file's order
 }
 
+// Whether this is the sieve once it has seen the first `count` records.
+pub spec fn Sieve.is_at(self, records: [Found], count: Int) -> Bool {
+  1 <= count <= records.size <= 1 << 48
+    and @damage == selection.damage_to(records, count)
+    and every boot: u16 {
+      @last_used.get(boot) == match selection.last_used(records, count, boot) {
+        some(at) => some(records[at].record.sequence)
+        none => none
+      }
+    }
+}
+
 // A trace's first record is always used.
-pub fn Sieve.begin(first: Record) -> Sieve {
+pub fn Sieve.begin(first: Record, records: ProofOnly<List<Found>>) -> Sieve {
+  proved require records.size <= 1 << 48, records.first()?.record == first
+  claim result.is_at(records, 1)
+
   Sieve { last_used: Map.of_pairs([(first.boot, first.sequence)]), damage: [] }
 }
 
 // Takes the intact record after the one that ends at the offset `end`. Returns none if it's stale,
 // and otherwise the damage between it and the last record used.
-pub fn Sieve.pass(edit self, end: Size, next: Found) -> List<Fault>? {
+pub fn Sieve.pass(
+  edit self,
+  end: Size,
+  next: Found,
+  records: ProofOnly<List<Found>>,
+  at: ProofOnly<Int>,
+) -> List<Fault>? {
+  proved require @is_at(records, at), end == selection.end_of(records, at), records.get(at) == next
+  claim @is_at(records, at + 1)
+  claim (result is none) == selection.is_stale(records, at)
+  claim if result is some(damage) {
+    damage == selection.damage_to(records, at) + selection.unreadable_before(records, at)
+  }
+
   if next.offset > end { @damage.push(:unreadable(end, next.offset - end)) }
   if @last_used.get(next.record.boot) is some(last) and not is_ahead(next.record.sequence, last) {
     @leave_out(next.offset)
@@ -31,7 +60,15 @@ pub fn Sieve.pass(edit self, end: Size, next: Found) -> List<Fault>? {
 
 // Returns the damage after the last record used. The last that's intact ends at the offset `end`,
 // and the file at `size`.
-pub fn Sieve.finish(take self, end: Size, size: Size) -> List<Fault> {
+pub fn Sieve.finish(
+  take self,
+  end: Size,
+  size: Size,
+  records: ProofOnly<List<Found>>,
+) -> List<Fault> {
+  proved require @is_at(records, records.size), end == selection.end_of(records, records.size)
+  claim result == selection.last_damage(records, size)
+
   var damage = take @damage
   leftover = size - end
   if leftover >= record_size {
@@ -46,6 +83,8 @@ pub fn Sieve.finish(take self, end: Size, size: Size) -> List<Fault> {
 fn is_ahead(sequence: u32, last: u32) -> Bool { 1 <= sequence -% last <= max_sequence_step }
 
 fn Sieve.leave_out(edit self, offset: Size) {
+  proved require if @damage.last() is some(:stale(_, count)) { count < 1 << 48 }
+
   if @damage.last() is some(:stale(start, count)) {
     @damage[@damage.size - 1] = :stale(start, count + 1)
   } else {

@@ -3,6 +3,7 @@ import ./continuity { Break }
 import ./model
 import ./record { Event, Record, record_size }
 import ./scan { Found }
+import ./selection { Used }
 import ./sieve { Sieve }
 import ./track { Block, BlockCount, Occupancy, State }
 
@@ -36,37 +37,44 @@ pub fn rows_of(trace: [u8]) -> List<Row>? {
 
   // The rows are just those that the trace's intact records call for.
   spec records = scan.records_in(trace)
+  spec used = selection.used_in(records)
   claim (result is none) == (records.size == 0)
   claim if result is some(rows) {
-    model.are_lines(rows, model.lines_of(records, trace.size), records)
+    model.are_lines(rows, model.lines_of(used, selection.last_damage(records, trace.size)), used)
   }
 
   claim terminates
 
   proof scan.records_are_found_in_turn(trace, 0, scan.next_record(trace, 0))
   first = try scan.next_record(trace, 0)
-  var timeline = Timeline.begin(first, proof_only(records))
-  var sieve = Sieve.begin(first.record)
+  proof selection.used_records_are_kept(records, 1, records.size)
+  var timeline = Timeline.begin(first, proof_only(used))
+  var sieve = Sieve.begin(first.record, proof_only(records))
 
   var start = first.offset
-  spec var at = 0
+  spec var count = 1
   while scan.next_record(trace, start + scan.min_spacing) is some(found) {
-    // The timeline is right as far as the record that starts at `start`, and none was passed over.
-    invariant timeline.is_at(records, at) and start == records[at].offset
-    invariant scan.records_before(trace, start + 21).size == at + 1
+    // Both are right as far as the record that starts at `start`, and none was passed over.
+    invariant sieve.is_at(records, count) and start == records[count - 1].offset
+    invariant timeline.is_at(used, selection.used_to(records, count).size - 1)
+    invariant scan.records_before(trace, start + 21).size == count
     decreases trace.size - start
 
     proof scan.records_are_found_in_turn(trace, start + 21, found)
-    if sieve.pass(start + record_size, found) is some(damage) {
-      timeline.resume(damage, found.record, proof_only(records), proof_only(at))
+    proof selection.used_records_are_kept(records, count + 1, records.size)
+    spec at = selection.used_to(records, count).size - 1
+    if sieve.pass(start + record_size, found, proof_only(records), proof_only(count))
+        is some(damage) {
+      timeline.resume(damage, found.record, proof_only(used), proof_only(at))
     }
 
     start = found.offset
-    spec at += 1
+    spec count += 1
   }
 
   proof scan.records_are_found_in_turn(trace, start + 21, none)
-  timeline.finish(sieve.finish(start + record_size, trace.size), proof_only(records))
+  last_damage = sieve.finish(start + record_size, trace.size, proof_only(records))
+  timeline.finish(last_damage, proof_only(used))
   take timeline.rows
 }
 
@@ -107,7 +115,7 @@ type Timeline { rows: List<Row>, latest: Record, time: Time, known: Known? }
 type Known { occupancy: Occupancy, snapshot: Point, settled_rows: Size }
 
 // Whether this is the timeline as of the record `at`.
-spec fn Timeline.is_at(self, records: [Found], at: Int) -> Bool {
+spec fn Timeline.is_at(self, records: [Used], at: Int) -> Bool {
   model.is_point_at(@point(), records, at)
     and @latest == records[at].record
     and model.are_lines(@rows, model.lines_to(records, at), records)
@@ -118,8 +126,9 @@ spec fn Timeline.is_at(self, records: [Found], at: Int) -> Bool {
     }
 }
 
-fn Timeline.begin(first: Found, records: ProofOnly<List<Found>>) -> Timeline {
-  proved require records.first() == first
+fn Timeline.begin(first: Found, records: ProofOnly<List<Used>>) -> Timeline {
+  proved require records.first()?.record == first.record
+  proved require records[0].damage_before == selection.unreadable_before([first], 0)
   claim result.is_at(records, 0)
 
   time = Time { ms: 0, is_uncertain: false }
@@ -135,22 +144,39 @@ fn Timeline.resume(
   edit self,
   damage: [Fault],
   next: Record,
-  records: ProofOnly<List<Found>>,
+  records: ProofOnly<List<Used>>,
   at: ProofOnly<Int>,
 ) {
   proved require @is_at(records, at), records.get(at + 1)?.record == next
-  claim @is_at(records, at + 1)
+  proved require records[at + 1].damage_before == damage
+  claim @is_at(records, at + 1) by { cases damage.size == 0 }
 
   proof model.settled_lines_stay(records, at)
-  for fault in damage { @lose_track(fault) }
+  @mark(damage)
+  prove model.are_lines(
+    @rows,
+    model.lines_to(records, at) + model.damage_lines(at, damage),
+    records,
+  )
   @add(next)
 }
 
 // Takes the damage after the last record used.
-fn Timeline.finish(edit self, damage: [Fault], records: ProofOnly<List<Found>>) {
+fn Timeline.finish(edit self, damage: [Fault], records: ProofOnly<List<Used>>) {
   proved require @is_at(records, records.size - 1)
+  claim model.are_lines(@rows, model.lines_of(records, damage), records)
 
   @remark(:last_record)
+  @mark(damage)
+}
+
+fn Timeline.mark(edit self, damage: [Fault]) {
+  claim @rows
+    == old @rows
+      + damage.map(fault => Row { point: @point(), occupancy: none, cause: :fault(fault) })
+  claim @known == if damage.size == 0 { old @known } else { none }
+  claim @latest == old @latest and @time == old @time
+
   for fault in damage { @lose_track(fault) }
 }
 

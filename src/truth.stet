@@ -4,6 +4,7 @@ import ./model
 import ./record { Record }
 import ./rules
 import ./scan { Found }
+import ./selection { Used }
 import ./timeline { Row }
 import ./track { Occupancy }
 
@@ -49,6 +50,13 @@ pub spec fn come_from(records: [Found], ride: [Fact], sources: [Int]) -> Bool {
   }
 }
 
+// The same, for just the records that are used.
+spec fn are_from(used: [Used], ride: [Fact], sources: [Int]) -> Bool {
+  sources.size == used.size and every at in 0..used.size {
+    0 <= sources[at] < ride.size and ride[sources[at]].record == used[at].record
+  }
+}
+
 pub proof fn a_row_tells_the_truth(trace: [u8], rows: [Row], i: Int, ride: [Fact], sources: [Int]) {
   require rules.are_rows_of(rows, trace), 0 <= i < rows.size
   require keeps_promises(ride), come_from(scan.records_in(trace), ride, sources)
@@ -68,10 +76,13 @@ pub proof fn a_row_tells_the_truth(trace: [u8], rows: [Row], i: Int, ride: [Fact
     rows[i].point.time.ms == ride[from].ms - ride[sources[0]].ms
   }
 
-  records = scan.records_in(trace)
-  (first, last) = (rules.record_of(trace, i), rules.record_of(trace, i + 1))
+  (intact, records) = (scan.records_in(trace), rules.used_in(trace))
+  selection.just_the_stale_are_left_out(intact, intact.size)
+  used_sources = records.map(used => sources[used.index])
+  prove are_from(records, ride, used_sources)
+  (first, last) = (rules.place_of(trace, i), rules.place_of(trace, i + 1))
   rules.the_rows_span_the_records(trace, rows, i)
-  a_record_tells_the_truth(records, first, ride, sources)
+  a_record_tells_the_truth(records, first, ride, used_sources)
   if rows[i].occupancy is some(shown) {
     prove every at in first..last {
       model.is_unbroken(records, at + 1) and model.occupancy_at(records, at) == shown
@@ -79,7 +90,7 @@ pub proof fn a_row_tells_the_truth(trace: [u8], rows: [Row], i: Int, ride: [Fact
       rules.unknown_lasts_from_a_fault_to_a_snapshot(trace, rows, i, at)
     }
 
-    a_run_is_whole(records, first, last, shown, ride, sources)
+    a_run_is_whole(records, first, last, shown, ride, used_sources)
   }
 }
 
@@ -108,19 +119,70 @@ pub proof fn rows_follow_the_ride(
     rules.record_of(trace, above) == rules.record_of(trace, below)
   }
 
-  rules.the_rows_span_the_records(trace, rows, above)
-  rules.the_rows_span_the_records(trace, rows, below)
+  records = scan.records_in(trace)
+  rules.the_rows_keep_the_order_of_the_file(trace, rows, above, below)
+  a_stale_record_is_old(records, rules.record_of(trace, below), ride, sources)
+  steps_add_up(ride, earlier, later)
+}
+
+// A record is left out just when one at least as new, from its boot, came before it in the file.
+pub proof fn a_stale_record_is_old(records: [Found], at: Int, ride: [Fact], sources: [Int]) {
+  require keeps_promises(ride), come_from(records, ride, sources), 0 <= at < records.size
+
+  spec boot = records[at].record.boot
+  claim selection.is_stale(records, at) == any earlier in 0..at {
+    records[earlier].record.boot == boot and sources[earlier] >= sources[at]
+  }
+
+  the_last_used_is_the_newest(records, at, boot, ride, sources)
+  if selection.last_used(records, at, boot) is some(last) {
+    ahead_means_later(ride, sources[last], sources[at])
+  }
+}
+
+proof fn the_last_used_is_the_newest(
+  records: [Found],
+  count: Int,
+  boot: u16,
+  ride: [Fact],
+  sources: [Int],
+) {
+  require keeps_promises(ride), come_from(records, ride, sources), 0 <= count <= records.size
+  decreases count
+
+  claim every at in 0..count {
+    if records[at].record.boot == boot {
+      selection.last_used(records, count, boot) is some(last) and sources[at] <= sources[last]
+    }
+  }
+
+  if count > 0 {
+    the_last_used_is_the_newest(records, count - 1, boot, ride, sources)
+    if records[count - 1].record.boot == boot
+        and selection.last_used(records, count - 1, boot) is some(last) {
+      ahead_means_later(ride, sources[last], sources[count - 1])
+    }
+  }
+}
+
+proof fn ahead_means_later(ride: [Fact], a: Int, b: Int) {
+  require keeps_promises(ride), 0 <= a < ride.size, 0 <= b < ride.size
+  require ride[a].record.boot == ride[b].record.boot
+
+  claim selection.is_ahead(ride[b].record, ride[a].record) == (b > a)
+
+  steps_add_up(ride, min(a, b), max(a, b))
 }
 
 proof fn a_run_is_whole(
-  records: [Found],
+  records: [Used],
   first: Int,
   last: Int,
   shown: Occupancy,
   ride: [Fact],
   sources: [Int],
 ) {
-  require keeps_promises(ride), come_from(records, ride, sources), 0 <= first <= last < records.size
+  require keeps_promises(ride), are_from(records, ride, sources), 0 <= first <= last < records.size
   require every at in first..last {
     model.is_unbroken(records, at + 1) and model.occupancy_at(records, at) == shown
   }
@@ -137,8 +199,8 @@ proof fn a_run_is_whole(
   }
 }
 
-proof fn a_record_tells_the_truth(records: [Found], at: Int, ride: [Fact], sources: [Int]) {
-  require keeps_promises(ride), come_from(records, ride, sources), 0 <= at < records.size
+proof fn a_record_tells_the_truth(records: [Used], at: Int, ride: [Fact], sources: [Int]) {
+  require keeps_promises(ride), are_from(records, ride, sources), 0 <= at < records.size
   decreases at
 
   claim if model.occupancy_at(records, at) is some(known) { known == ride[sources[at]].occupancy }
