@@ -1,10 +1,10 @@
 // What a stale record may do to the rows of any file. Only proofs are here.
-import ./model
+import ./model { Line }
 import ./record { Record }
 import ./rules
 import ./scan { Found }
 import ./selection { Used }
-import ./timeline { Row }
+import ./timeline { Cause, Fault, Row }
 
 // Whether `others` are these records without the one at `left_out`, at any offsets.
 spec fn lacks_just(others: [Found], records: [Found], left_out: Int) -> Bool {
@@ -81,4 +81,81 @@ proof fn times_ignore_damage(used: [Used], others: [Used], at: Int) {
   claim model.is_uncertain_at(used, at) == model.is_uncertain_at(others, at)
 
   if at > 0 { times_ignore_damage(used, others, at - 1) }
+}
+
+// Rule 9: the rows' counts add up to the number of stale records, whatever rows are taken back.
+pub proof fn every_stale_record_is_counted(trace: [u8], rows: [Row]) {
+  require rules.are_rows_of(rows, trace)
+
+  spec records = scan.records_in(trace)
+  claim rows.sum(row => counted_by(row.cause))
+    == range_list(0, records.size).count(at => selection.is_stale(records, at))
+
+  used = rules.used_in(trace)
+  last_damage = selection.last_damage(records, trace.size)
+  lines = model.lines_of(used, last_damage)
+  the_damage_counts_them(records, records.size)
+  the_lines_count_the_damage(used, used.size - 1)
+  damage_keeps_its_count(used.size - 1, last_damage)
+  prove counted_in(last_damage) == counted_in(selection.damage_to(records, records.size))
+  prove counted_on(lines) == counted_before(used) + counted_in(last_damage)
+  rows_keep_their_count(rows, lines, used)
+}
+
+spec fn counted_by(cause: Cause) -> Int {
+  if cause is :fault(:stale(_, count)) { count } else { 0 }
+}
+
+spec fn counted_in(damage: [Fault]) -> Int { damage.sum(fault => counted_by(:fault(fault))) }
+spec fn counted_on(lines: [Line]) -> Int { lines.sum(line => counted_by(line.cause)) }
+spec fn counted_before(used: [Used]) -> Int { used.sum(next => counted_in(next.damage_before)) }
+
+proof fn the_damage_counts_them(records: [Found], count: Int) {
+  require 0 <= count <= records.size <= 1 << 48
+  decreases count
+
+  claim counted_before(selection.used_to(records, count))
+      + counted_in(selection.damage_to(records, count))
+    == range_list(0, count).count(at => selection.is_stale(records, at))
+
+  if count > 0 {
+    the_damage_counts_them(records, count - 1)
+    prove counted_in(selection.unreadable_before(records, count - 1)) == 0
+    prove if selection.is_stale(records, count - 1) {
+      counted_in(selection.damage_to(records, count))
+        == counted_in(selection.damage_to(records, count - 1)) + 1
+    }
+  }
+}
+
+proof fn the_lines_count_the_damage(used: [Used], at: Int) {
+  require 0 <= at < used.size
+  decreases at
+
+  claim counted_on(model.lines_to(used, at)) == counted_before(used[..at + 1])
+
+  // So a contradiction takes back no line that counts any.
+  claim if model.occupancy_at(used, at) is not none {
+    counted_before(used[..model.snapshot_for(used, at) + 1]) == counted_before(used[..at + 1])
+  }
+
+  damage_keeps_its_count(max(at - 1, 0), used[at].damage_before)
+  prove counted_on(model.event_lines(used, at)) == 0
+  prove counted_before(used[..at + 1])
+    == counted_before(used[..at]) + counted_in(used[at].damage_before)
+  if at > 0 {
+    the_lines_count_the_damage(used, at - 1)
+    the_lines_count_the_damage(used, model.snapshot_for(used, at - 1))
+    prove counted_on(model.gap_lines(used, at)) == counted_in(used[at].damage_before)
+  }
+}
+
+proof fn damage_keeps_its_count(at: Int, damage: [Fault]) {
+  claim counted_on(model.damage_lines(at, damage)) == counted_in(damage)
+}
+
+proof fn rows_keep_their_count(rows: [Row], lines: [Line], used: [Used]) {
+  require model.are_lines(rows, lines, used)
+
+  claim rows.sum(row => counted_by(row.cause)) == counted_on(lines)
 }
