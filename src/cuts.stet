@@ -26,8 +26,6 @@ pub proof fn a_cut_loses_no_row(trace: [u8], rows: [Row], i: Int, cut: Size, cut
   prove every at in 0..kept.size {
     model.ms_at(kept, at) == model.ms_at(records, at)
       and model.is_uncertain_at(kept, at) == model.is_uncertain_at(records, at)
-  } by {
-    later_records_are_ignored(kept, records, at)
   }
 }
 

@@ -60,7 +60,6 @@ pub proof fn the_rows_keep_the_order_of_the_file(trace: [u8], rows: [Row], above
   claim not selection.is_stale(records, record_of(trace, below))
 
   selection.just_the_stale_are_left_out(records, records.size)
-  the_rows_span_the_records(trace, rows, below)
   if above < below {
     the_rows_span_the_records(trace, rows, below - 1)
     the_rows_keep_the_order_of_the_file(trace, rows, above, below - 1)
@@ -86,7 +85,6 @@ pub proof fn unknown_lasts_from_a_fault_to_a_snapshot(trace: [u8], rows: [Row], 
     rows[i].occupancy is none
   }
 
-  lines_are_in_order(used, used.size - 1)
   lines_hold(used, used.size - 1, i, at)
   selection.just_the_stale_are_left_out(records, records.size)
   selection.damage_is_listed(records, records.size, at + 1)

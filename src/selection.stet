@@ -156,7 +156,6 @@ pub proof fn damage_is_listed(records: [Found], count: Int, n: Int) {
   claim (used[n].damage_before.size == 0)
     == ((n == 0 or used[n - 1].index == at - 1) and records[at].offset <= end_of(records, at))
 
-  just_the_stale_are_left_out(records, count - 1)
   if n < used_to(records, count - 1).size { damage_is_listed(records, count - 1, n) }
 }
 

@@ -54,10 +54,12 @@ pub fn rows_of(trace: [u8]) -> List<Row>? {
   var start = first.offset
   spec var count = 1
   while scan.next_record(trace, start + scan.min_spacing) is some(found) {
-    // Both are right as far as the record that starts at `start`, and none was passed over.
+    // The sieve has seen each record up to the one that starts at `start`.
     invariant sieve.is_at(records, count) and start == records[count - 1].offset
-    invariant timeline.is_at(used, selection.used_to(records, count).size - 1)
     invariant scan.records_before(trace, start + 21).size == count
+
+    // The timeline is right as far as the last of them that's used.
+    invariant timeline.is_at(used, selection.used_to(records, count).size - 1)
     decreases trace.size - start
 
     proof scan.records_are_found_in_turn(trace, start + 21, found)

@@ -79,7 +79,6 @@ pub proof fn a_row_tells_the_truth(trace: [u8], rows: [Row], i: Int, ride: [Fact
   (intact, records) = (scan.records_in(trace), rules.used_in(trace))
   selection.just_the_stale_are_left_out(intact, intact.size)
   used_sources = records.map(used => sources[used.index])
-  prove are_from(records, ride, used_sources)
   (first, last) = (rules.place_of(trace, i), rules.place_of(trace, i + 1))
   rules.the_rows_span_the_records(trace, rows, i)
   a_record_tells_the_truth(records, first, ride, used_sources)
