@@ -22,17 +22,27 @@ With no file, or `-`, it reads standard input. Time runs down the page, and each
 
 - After a missing or damaged record, every block is `?` from the last trustworthy record, which the row names, until the next snapshot. Reading resumes at the next intact record, at whatever byte it starts.
 - The controller's counter rolls over every 65.536 seconds, and the timeline runs on. If a gap is long enough to hide a rollover, all later times get a `~`. They may then be short by a multiple of 65.536 seconds, as the last four above are.
+- A record that's late or repeated is *stale*: it's no newer than one already used from its boot. It's left out, and counts as damage, but changes no time.
 - A file that's cut off shows everything before the cut.
+
+Records aren't reordered. So if a trace's halves were swapped, the older half is left out, as at the end of samples/swapped.txt:
+
+    0:00:50.000    1066  . . . # # .  last intact record
+    0:00:50.000    1066  ? ? ? ? ? ?  33 late or repeated records at offset 816, left out
+
+To print that part alone, start at its offset. Add 1, since `tail` counts from 1. The times and offsets then count from there.
+
+    tail -c +$((816 + 1)) samples/swapped.trace | out/ridetrace
 
 | Exit code | Meaning |
 |-|-|
 | 0 | The timeline was printed, and no fault was found. |
-| 1 | It was printed, and marks a fault: a gap, damage, a cut, a restart, or a record that doesn't fit the ones before it. |
+| 1 | It was printed, and marks a fault: a gap, damage, a stale record, a cut, a restart, or a record that doesn't fit the ones before it. |
 | 2 | Nothing was printed: a wrong option, an unreadable file, or no intact record. |
 | 3 | The output couldn't be written. |
 | 141 | Its reader stopped early, as with `\| head`. |
 
-samples/ has one made-up ride six ways: whole, missing, damaged, long-gap, restart and cut-off. Each `.trace` has its timeline beside it, and `python3 samples/make.py` writes the traces again.
+samples/ has one made-up ride seven ways: whole, missing, damaged, long-gap, restart, swapped and cut-off. Each `.trace` has its timeline beside it, and `python3 samples/make.py` writes the traces again.
 
 The whole trace is held in memory. A month of one record a second (62 MB) takes about a second and 140 MB. With 64 blocks and two faults after every record, it takes about 9 seconds and 490 MB.
 

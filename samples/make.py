@@ -64,6 +64,7 @@ def samples():
         "damaged": damaged,
         "long-gap": between(records, 0, 9_000) + between(records, 88_000, END_MS + 1),
         "restart": between(records, 0, 50_000) + between(after_restart, 0, END_MS + 1),
+        "swapped": between(records, 50_000, END_MS + 1) + between(records, 0, 50_000),
         "cut-off": whole[: len(between(records, 0, 45_830)) + 10],
     }
 

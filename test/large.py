@@ -30,6 +30,19 @@ assert result.returncode == 0, result.stderr
 assert result.stdout.count(b"block 1 occupied") == MONTH_SECONDS // 4
 assert result.stdout.endswith(b"\n719:59:59.000  2591999  . . . . . .  last intact record\n")
 
+# The same month twice over has the same rows, and one more.
+again = run(month + month)
+assert again.returncode == 1, again.stderr
+left_out = b"2,592,000 late or repeated records at offset 62208000, left out"
+assert again.stdout == result.stdout + b"719:59:59.000  2591999  ? ? ? ? ? ?  " + left_out + b"\n"
+
+# Every boot that a trace can have is remembered.
+boots = b"".join(snapshot({1}, boot=boot, sequence=boot * 65_537, counter=0) for boot in range(2**16))
+result = run(boots + boots)
+assert result.returncode == 1, result.stderr
+assert result.stdout.count(b"the controller restarted") == 2**16 - 1
+assert result.stdout.endswith(b"  65,536 late or repeated records at offset 1572864, left out\n")
+
 # A marker at every other byte makes the search for a record work its hardest.
 result = run(b"RT" * 24_000_000 + snapshot({6}, sequence=5, counter=0))
 assert result.returncode == 1, result.stderr

@@ -24,10 +24,15 @@ samples=$(dirname "$0")/../samples
 expect_exit 0 "$PROGRAM" "$samples/whole.trace"
 diff "$samples/whole.txt" out
 
-for name in missing damaged long-gap restart cut-off; do
+for name in missing damaged long-gap restart swapped cut-off; do
   expect_exit 1 "$PROGRAM" "$samples/$name.trace"
   diff "$samples/$name.txt" out
 done
+
+# README.md's way to print the half that was left out gives the start of the whole ride.
+tail -c +$((816 + 1)) "$samples/swapped.trace" > older
+expect_exit 0 "$PROGRAM" < older
+{ head -n 13 "$samples/whole.txt"; echo '0:00:48.000    1032  . # # . . .  last intact record'; } | diff - out
 
 cat "$samples/whole.trace" | "$PROGRAM" > out
 diff "$samples/whole.txt" out
