@@ -1,12 +1,7 @@
 # Notes
 
 ## Open questions
-- **Should stray bytes or a stall excuse a contradiction?** Today they do, even if no sequence number is missing, and the rows before them stand. That's right if the change went unrecorded during the fault. If it came earlier, the rows since the last snapshot are wrong, for up to 2 seconds. The other way is to make those unknown too, which would hide the last changes before the fault.
-- **Should a read that fails midway count as a cut?** Today nothing is printed, and the exit code is 2. The other way is to print what was read, as for a file that's cut off.
-- **Is it a fault if a record lost its last bytes, and the next one supplies them?** Today it isn't, since the record passes its checksum and the timeline is right. The other way is to count it as damage, which would warn that the file has lost bytes, but make the blocks unknown.
-- **Should an intact change show while occupancy is unknown?** It's a fact about one block, and an investigator might want it. But the spec says that every block shows as unknown until the next snapshot, so such changes aren't printed.
-- **Can a real controller promise a record every 2 seconds?** The spec doesn't say how to tell whether a gap could hide a rollover, so FORMAT.md asks for that promise. If a controller stalls for a whole rollover and then goes on with the next sequence number, nothing in the trace shows it.
-- **Can a real controller count its starts?** FORMAT.md asks it never to use a boot number twice in one trace. If it did, and every record in between were lost, nothing in the trace would tell the two boots apart, and an unmarked time could be wrong.
+None.
 
 ## Rules that must always hold
 1. A block is never shown as occupied or clear on a guess.
@@ -25,7 +20,7 @@
 - Stray bytes count as a damaged record, even if no sequence number is missing.
 - A record contradicts the ones before it if it's a snapshot that differs from them, or a change to the state that its block is already in. The unrecorded change could have come at any time since the snapshot before, so all is unknown from that snapshot on, and the changes since it aren't printed.
 - Contradictions are only looked for while the blocks are known. So one before the first snapshot isn't a fault, and after any other fault the earlier rows stand.
-- A record that lost up to three last bytes still counts as intact if the next record begins with the same bytes. That isn't a fault. If it lost more, and the next still happens to complete it (at most once in four billion times), it's the next that shows as damaged.
+- If a record lost four or more last bytes, and the next happens to complete it (at most once in four billion times), it's the next that shows as damaged.
 - These are treated like a gap that could hide a rollover: a restart, a record that comes later than the controller promises, and a new number of blocks. Their uncertain times may be too long as well as too short. Records are never reordered, so one that's called missing may be elsewhere in the file.
 - Between two records that are used, only one such fault or gap is named. After a restart, say, any missing records aren't listed.
 - An intact record is stale unless it's 1 to 2³¹ − 1 sequence numbers ahead of the last record used from its own boot, allowing for their rollover. A boot's first record in the file is never stale. Other boots' records in between make no difference, and nor does the number of blocks.

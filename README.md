@@ -46,26 +46,36 @@ samples/ has one made-up ride seven ways: whole, missing, damaged, long-gap, res
 
 The whole trace is held in memory. A month of one record a second (62 MB) takes about a second and 140 MB. With 64 blocks and two faults after every record, it takes about 9 seconds and 490 MB.
 
+## Limits
+- An old record from another boot still looks like a restart, if nothing as new from that boot came before it. Its blocks are then shown, and later times are uncertain.
+- If the controller failed to record a change, a later record contradicts the ones before it, and all is unknown from the snapshot before. But stray bytes, a stall or a stale record excuse a contradiction, even if no record is missing. The rows above then stand, though those since the last snapshot, up to 2 seconds' worth, could be wrong.
+- While the blocks are unknown, changes aren't shown, even if their records are intact.
+- A record that lost up to three last bytes counts as intact if the next record begins with the same bytes. The timeline is right, and no fault is marked.
+- If reading the file fails midway, nothing is printed, and the exit code is 2.
+- The timeline relies on the controller's promises in FORMAT.md. If it stalls for a whole rollover, nothing shows that: a stall of 66 seconds reads as 0.464, with no `~`. If it uses a boot number twice, the two starts are taken for one, so an unmarked time could be wrong, or the second's records left out as stale.
+
 ## What's proved
 The proofs follow a trace from its bytes to its rows. A row is a time, a record's number, the blocks and a cause, before they're laid out as text. The names in brackets are files in src/.
 
 **For any file at all:**
 - A record is read just when it follows FORMAT.md, and its fields are read as written. One with any one byte changed is refused. (record)
 - An undamaged file, whole or cut off, gives just the records that were written to it, whatever they hold. (scan)
-- Every intact record is used, in the file's order, whatever lies between, unless it overlaps the one before by more than three bytes. The rows run from the first to the last, and are exactly those that a plain model calls for, uncertain times included. (scan, timeline, model)
-- Between one intact record and the next, the blocks are shown just when a snapshot and an unbroken run of changes give them, the next record follows directly, and no contradiction reaches back that far. Any unreadable bytes or missing record there make all unknown. (rules)
-- Time never goes back, and an uncertain time is never followed by a certain one. A restart, a repeated, late or overdue record, and a new number of blocks each make it uncertain. After a restart, it goes on by the new counter. (timeline, continuity)
+- Every intact record is used, in the file's order, whatever lies between, unless it's stale or overlaps the one before by more than three bytes. The rows run from the first record used to the last, and are exactly those that a plain model calls for, uncertain times included. (scan, sieve, selection, timeline, model)
+- No row is dated from a stale record, and the rows' counts add up to the number of stale records. With one of them taken out of the file, the same records are used, with the same times and marks. (rules, stale)
+- Between one record that's used and the next, the blocks are shown just when a snapshot and an unbroken run of changes give them, the next record follows directly, and no contradiction reaches back that far. Any unreadable bytes, stale record or missing record there make all unknown. (rules)
+- Time never goes back, and an uncertain time is never followed by a certain one. A restart, an overdue record and a new number of blocks each make it uncertain. After a restart, it goes on by the new counter. (timeline, continuity)
 - A file that's cut off has the whole file's rows, down to the last snapshot or change row whose record ends before the cut. (cuts)
 - Given valid options that don't ask for help, it only exits with 0 or 1 after it has passed all the rows to the printer, and that has finished. The code is then 0 if the trace has no fault, and 1 if it has any. NOTES.md says what counts as one. (main, rules)
 - In the text made for a row's blocks, each block's column has that block's `#`, `.` or `?`. (report)
 - Working out the rows always ends, and no input makes this program's own code overflow or read out of range. The one exception is checked at run time: it stops if a trace covers 292 million years.
 
 **For a controller that keeps FORMAT.md's promises,** however its records are lost, repeated or reordered, and whatever bytes come between them:
-- A block that's shown as occupied or clear really was so, from that row's record until the next row's. The rows are in the order of the file, so that of a late or repeated record can show an earlier moment than those above it. (truth)
+- A block that's shown as occupied or clear really was so, from that row's record until the next row's. (truth)
+- Within a boot, no row shows an earlier moment than a row above it, and no row comes from a second copy of a record. A record is left out as stale just when one at least as new, from its boot, came before it in the file. (truth)
 - A time with no `~` is the true time since the first intact record. (truth)
 - From one record to a later one with the same boot and number of blocks, a gap is always noticed, and makes the time uncertain exactly when it could hide a rollover. (continuity)
 
-These three assume that the controller wrote at most 2³¹ records, and that damage hasn't made up a record that it never wrote. Damage to several bytes can pass the checksum, about once in four billion times.
+These four assume that the controller wrote at most 2³¹ records, and that damage hasn't made up a record that it never wrote. Damage to several bytes can pass the checksum, about once in four billion times.
 
 ## What's only tested
 - The rest of the printed text: that each row is printed once and under the right heading, the digits of its time and its record's number, and the words for its cause. Generated rows, and each block of every size of ride, are printed and read back.
