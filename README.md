@@ -61,7 +61,7 @@ The proofs follow a trace from its bytes to its rows. A row is a time, a record'
 - A record is read just when it follows FORMAT.md, and its fields are read as written. One with any one byte changed is refused. (record)
 - An undamaged file, whole or cut off, gives just the records that were written to it, whatever they hold. (scan)
 - Every intact record is used, in the file's order, whatever lies between, unless it's stale or overlaps the one before by more than three bytes. The rows run from the first record used to the last, and are exactly those that a plain model calls for, uncertain times included. (scan, sieve, selection, timeline, model)
-- No row is dated from a stale record, and the rows' counts add up to the number of stale records. With one of them taken out of the file, the same records are used, with the same times and marks. (rules, stale)
+- No row is dated from a stale record, and the rows' counts add up to the number of stale records. Two files whose records differ only by a stale one use the same records, and give them the same times and marks. (rules, stale)
 - Between one record that's used and the next, the blocks are shown just when a snapshot and an unbroken run of changes give them, the next record follows directly, and no contradiction reaches back that far. Any unreadable bytes, stale record or missing record there make all unknown. (rules)
 - Time never goes back, and an uncertain time is never followed by a certain one. A restart, an overdue record and a new number of blocks each make it uncertain. After a restart, it goes on by the new counter. (timeline, continuity)
 - A file that's cut off has the whole file's rows, down to the last snapshot or change row whose record ends before the cut. (cuts)
