@@ -13,6 +13,8 @@ None.
 7. Within a boot, no row shows an earlier moment of the ride than a row above it.
 8. A stale record never changes the time of another record, or marks it uncertain.
 9. Every intact record that isn't stale is used, and every stale one is counted in a row.
+10. Picking a period or blocks never changes or hides what the whole timeline says of those blocks in that period.
+11. An occupied or clear stretch's length is how long the block really was so. With `or more`, it was at least that long.
 
 ## Other rules
 - Blocks are unknown before the first snapshot. That isn't a fault.
@@ -31,3 +33,8 @@ None.
 - A new number of blocks gets a new heading.
 - Fewer than 24 bytes after the last intact record, stale or not, are called a cut, whatever they hold. More are called unreadable, even if the file is also cut.
 - A cut exactly between two records looks like the end of the trace, and isn't a fault. The timeline says nothing about the time after its last row.
+- A time without milliseconds means `.000`, so `--to 0:00:05` ends before 0:00:05.001.
+- A block's number and a time's hours may have leading zeros. A space, a sign, a `~` or an empty item makes a list or a time malformed.
+- If an option is given twice, the last one counts.
+- Malformed options are refused before the trace is read. If a block and `--from` are both beyond the trace, only `--blocks` is named.
+- With a period or `--stretches`, the message for exit code 1 never says that the faults are marked, since some may not be printed. It points to the whole timeline.
