@@ -1,26 +1,52 @@
-// ridetrace [FILE]
+// ridetrace [--blocks LIST] [FILE]
 //
 // Prints a ride controller's binary trace as a timeline of which blocks were occupied.
 must only panic explicitly
 
 import cli
 import io
+import ./arguments
+import ./focus { Focus, Refusal }
 import ./report
 import ./timeline
+import ./track { Block }
 
 // Prints a ride controller's trace as a timeline of which blocks of track were occupied.
 data Options {
   file: cli.FileOrDash?,  // the trace, or - for standard input, which is the default
+  blocks: Text?,          // show only these blocks, as in 2,5-7
 }
 
-Options is cli.Cli { file as "FILE" }
+Options is cli.Cli { file as "FILE", blocks as "--blocks LIST" }
+
+fn Options.focus(self) -> Focus {
+  var wanted = Focus {}
+  if @blocks is some(list) { wanted.blocks = read_blocks(list) }
+
+  wanted
+}
+
+fn read_blocks(list: Str) -> List<Block> {
+  arguments.parse_blocks(list) else fail cli.invalid(
+    "ridetrace",
+    "--blocks has to list numbers from 1 to 64 and rising ranges, such as 2,5-7",
+  )
+}
+
+fn refusal_text(refusal: Refusal) -> LogLine {
+  match refusal {
+    :no_such_block(block) => "--blocks lists block {block}, which the trace doesn't have"
+  }
+}
 
 fn read_trace(file: cli.FileOrDash?) -> List<u8> { io.reader_or_stdin(file?.path()).read_all() }
 
 fn main() -> u8 {
   // The timeline is of the bytes that were read, and its rows are the ones that are printed.
   claim before timeline.rows_of(trace) { last read_trace(_) returned read and read == trace }
-  claim before report.write(rows, _) { last timeline.rows_of(_) returned found and found == rows }
+  claim before report.write(rows, _, _) {
+    last timeline.rows_of(_) returned found and found == rows
+  }
 
   // Once the options ask for a timeline, exit codes 0 and 1 mean that it was written.
   claim cli.read<Options> called
@@ -41,11 +67,16 @@ fn main() -> u8 {
   }
 
   options = cli.read<Options>("ridetrace") catch e { return cli.report(e) }
+  wanted = options.focus() catch e { return cli.report(e) }
   trace = read_trace(options.file) catch e { return io.report(2, "ridetrace: {e}") }
   rows = timeline.rows_of(trace)
     else return io.report(2, "ridetrace: no intact record in {trace.size} bytes of input")
 
-  io.with_stdout(add => report.write(rows, add)) catch e {
+  if wanted.refusal(rows) is some(refusal) {
+    return io.report(2, "ridetrace: {refusal_text(refusal)}")
+  }
+
+  io.with_stdout(add => report.write(rows, wanted, add)) catch e {
     return io.report(3, "ridetrace: the timeline is incomplete: {e}")
   }
 

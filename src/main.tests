@@ -270,3 +270,83 @@ test "a reader that goes away ends the tool with 141" with scenarios {
     expect process.wait_for_exit(1m) == 141
   })
 }
+
+// Two trains, on four blocks.
+const two_trains: List<Record> = ride[..5] + [
+  change(25, 5125, 2, :clear),
+  change(26, 6144, 1, :occupied),
+  change(27, 7187, 4, :occupied),
+  change(28, 8212, 3, :clear),
+  snapshot(29, 9217, 0b1001),
+]
+
+// The controller restarts, with twelve blocks in place of four.
+const enlarged: List<Record> = ride[..2]
+  + [snapshot(22, 2055, 0b0011)]
+  + [
+    snapshot(1, 276, 0b1000_0000_0010),
+    change(2, 1299, 5, :occupied),
+    change(3, 2322, 12, :clear),
+    change(4, 3589, 2, :clear),
+    snapshot(5, 4624, 0b1_0000),
+  ].map(written => Record { ..written, boot: 2, block_count: 12 })
+
+const timeline_legend: Text = short_timeline.lines()[..2].join("\n")
+
+fn expect_outcome(args: Str, trace: [u8], expected: CommandResult) {
+  with_tool(() => {
+    write_file("ride.trace", trace)
+    expect run_command("{args} ride.trace") == expected
+    expect run_command(args, input: trace) == expected
+  })
+}
+
+// Expects nothing to be printed, and the message to start with `words`.
+fn expect_refusal(args: Str, records: [Record], words: Str) {
+  with_tool(() => {
+    outcome = run_command(args, input: trace_of(records))
+    expect (outcome.exit_code, outcome.stdout) == (2, "")
+    expect outcome.stderr.starts_with("ridetrace: {words}")
+  })
+}
+
+test "--blocks drops the other blocks' columns and changes" with scenarios {
+  stdout = """
+    {timeline_legend}
+
+           time  record  2 4
+    0:00:00.000      20  . .  snapshot
+    0:00:01.025      21  # .  block 2 occupied
+    0:00:05.108      25  . .  block 2 clear
+    0:00:07.170      27  . #  block 4 occupied
+    0:00:09.200      29  . #  last intact record
+
+    """
+  expect_outcome("--blocks 4,2", trace_of(two_trains), CommandResult { stdout })
+}
+
+test "a listed block is unknown in the rows that lack it" with scenarios {
+  stdout = """
+    {timeline_legend}
+
+            time  record  5
+     0:00:00.000      20  ?  snapshot
+     0:00:02.038      22  ?  the controller restarted, so later times are uncertain
+
+            time  record  5
+    ~0:00:02.314       1  .  snapshot
+    ~0:00:03.337       2  #  block 5 occupied
+    ~0:00:06.662       5  #  last intact record
+
+    """
+  stderr = "ridetrace: the trace has gaps or damage, which the timeline marks\n"
+  expect_outcome("--blocks 5", trace_of(enlarged), CommandResult { exit_code: 1, stdout, stderr })
+}
+
+test "a malformed list or a backward range is refused" with scenarios {
+  expect_refusal("--blocks={each("", "2,", "-2", "3-2", "0", "65")}", two_trains, "--blocks has to")
+}
+
+test "a block that no row has is refused" with scenarios {
+  expect_refusal("--blocks 3-5", two_trains, "--blocks lists block 5, which the trace doesn't have")
+}

@@ -1,7 +1,8 @@
 // Lays the timeline out as text. Time runs down the page, and each block has a column.
 import ./continuity { Break, Missing }
+import ./focus { Focus }
 import ./timeline { Cause, Fault, Row, Time }
-import ./track { Block, BlockCount, Occupancy }
+import ./track { Block, BlockCount }
 
 const legend = """
   # occupied   . clear   ? unknown   ~ uncertain time
@@ -11,21 +12,24 @@ const legend = """
 
 data Widths { time: Int, sequence: Int }
 
-pub fn write<E>(rows: [Row], add: fn([u8]) fails E) {
-  widths = widths_for(rows)
+// Takes the whole timeline, and writes the part that's in focus.
+pub fn write<E>(rows: [Row], focus: Focus, add: fn([u8]) fails E) {
+  widths = widths_for(rows, focus)
   add(legend)
-  for index, row in rows {
-    if index == 0 or row.point.block_count != rows[index - 1].point.block_count {
-      add("\n{heading(row.point.block_count, widths)}\n")
-    }
-
-    add("{row_text(row, widths)}\n")
+  var headed: BlockCount? = none
+  for row in rows {
+    if not focus.keeps(row) { continue }
+    blocks = focus.blocks_shown(row.point.block_count)
+    if headed != row.point.block_count { add("\n{heading(blocks, widths)}\n") }
+    headed = row.point.block_count
+    add("{row_text(row, blocks, widths)}\n")
   }
 }
 
-fn widths_for(rows: [Row]) -> Widths {
+fn widths_for(rows: [Row], focus: Focus) -> Widths {
   var time = "time".size, sequence = "record".size
   for row in rows {
+    if not focus.keeps(row) { continue }
     time = max(time, time_text(row.point.time).size)
     sequence = max(sequence, "{row.point.sequence}".size)
   }
@@ -33,52 +37,55 @@ fn widths_for(rows: [Row]) -> Widths {
   Widths { time, sequence }
 }
 
-fn heading(block_count: BlockCount, widths: Widths) -> Text {
+fn heading(blocks: [Block], widths: Widths) -> Text {
   var numbers = ""
-  for block in 1..=block_count { numbers.add("{block}".pad_start(column_width(block_count))) }
+  width = column_width(blocks)
+  for block in blocks { numbers.add("{block}".pad_start(width)) }
   columns("time", "record", numbers, widths)
 }
 
-fn row_text(row: Row, widths: Widths) -> Text {
-  blocks = occupancy_text(row.occupancy, row.point.block_count)
-  start = columns(time_text(row.point.time), "{row.point.sequence}", blocks, widths)
+fn row_text(row: Row, blocks: [Block], widths: Widths) -> Text {
+  states = occupancy_text(row, blocks)
+  start = columns(time_text(row.point.time), "{row.point.sequence}", states, widths)
   "{start}  {cause_text(row.cause)}"
 }
 
-fn occupancy_text(occupancy: Occupancy?, block_count: BlockCount) -> Text {
+fn occupancy_text(row: Row, blocks: [Block]) -> Text {
   // Each block has a column, which ends with its own state.
-  spec width = if block_count < 10 { 2 } else { 3 }
-  claim result.size == block_count * width
-  claim every block in 1..=block_count { result[block * width - 1] == symbol(occupancy, block)[0] }
+  spec width = if any block in blocks { block > 9 } { 3 } else { 2 }
+  claim result.size == blocks.size * width
+  claim every at, block in blocks { result[(at + 1) * width - 1] == symbol(row, block)[0] }
 
-  padding = " ".repeat(column_width(block_count) - 1)
+  padding = " ".repeat(column_width(blocks) - 1)
   var text = ""
-  for block in 1..block_count + 1 {
-    invariant text.size == (block - 1) * width
+  for at, block in blocks {
+    invariant text.size == at * width
 
     text.add(padding)
-    text.add(symbol(occupancy, block))
+    text.add(symbol(row, block))
   }
 
   text
 }
 
-fn column_width(block_count: BlockCount) -> Int {
-  if block_count < 10 { 2 } else { 3 }
+fn column_width(blocks: [Block]) -> Int {
+  if blocks.any(block => block > 9) { 3 } else { 2 }
 }
 
 fn columns(time: Str, sequence: Str, blocks: Str, widths: Widths) -> Text {
   "{time.pad_start(widths.time)}  {sequence.pad_start(widths.sequence)} {blocks}"
 }
 
-fn symbol(occupancy: Occupancy?, block: Block) -> Text {
-  claim result == match occupancy {
-    none => "?"
-    some(known) => if known.bits & (1 << (block - 1)) == 0 { "." } else { "#" }
-  }
+fn symbol(row: Row, block: Block) -> Text {
+  claim result
+    == if row.occupancy is some(known) and block <= row.point.block_count {
+      if known.bits & (1 << (block - 1)) == 0 { "." } else { "#" }
+    } else {
+      "?"
+    }
 
-  known = occupancy else return "?"
-  match known.state(block) {
+  state = row.state(block) else return "?"
+  match state {
     :occupied => "#"
     :clear => "."
   }

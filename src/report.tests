@@ -1,10 +1,11 @@
 import ./controller { change, snapshot, trace_of }
 import ./record { Record }
+import ./track { Occupancy }
 
 // Returns what follows the legend.
 fn printed(rows: [Row]) -> Text {
   var output = List<u8>()
-  write(rows, piece => output.extend(piece))
+  write(rows, Focus {}, piece => output.extend(piece))
   output.utf8_lossy().trim_prefix(legend).trim_prefix("\n")
 }
 

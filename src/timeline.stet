@@ -16,6 +16,12 @@ pub data Point { time: Time, sequence: u32, block_count: BlockCount }
 // A row holds from its own point until the next row's. Its occupancy is none if that's unknown.
 pub data Row { point: Point, occupancy: Occupancy?, cause: Cause }
 
+// Returns none if the block is unknown, as it is in a row that lacks it.
+pub fn Row.state(self, block: Block) -> State? {
+  if block > @point.block_count { return none }
+  (try @occupancy).state(block)
+}
+
 pub type Cause =
   | snapshot
   | change(block: Block, state: State)

@@ -6,6 +6,8 @@ pub const max_blocks = 64  // A snapshot has one bit for each.
 pub type Block = Int where 1 <= it <= max_blocks
 pub type BlockCount = Int where 1 <= it <= max_blocks
 
+pub const all_blocks: List<Block> = List.filled_by(max_blocks, index => index + 1)
+
 pub type State = clear | occupied
 
 // The lowest bit is block 1, and a set bit means occupied.
