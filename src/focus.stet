@@ -1,12 +1,19 @@
 // The part of a timeline that the technician asked for.
-import ./timeline { Row }
+import ./timeline { Row, Time }
 import ./track { Block, BlockCount, all_blocks }
 
 // With no list, every block is wanted.
-pub data Focus { blocks: List<Block>? = none }
+pub data Focus { blocks: List<Block>? = none, period: Period = Period {} }
+
+// In the timeline's milliseconds. Both ends are included, and either may be left out.
+pub data Period { from: Int? = none, to: Int? = none }
+
+pub fn Period.is_given(self) -> Bool { @from is not none or @to is not none }
+pub fn Period.starts_after(self, time: Time) -> Bool { @from is some(from) and time.ms < from }
+pub fn Period.ends_before(self, time: Time) -> Bool { @to is some(to) and time.ms > to }
 
 // Why a timeline can't show what was asked for.
-pub type Refusal = no_such_block(Block)
+pub type Refusal = no_such_block(Block) | starts_too_late(last: Time)
 
 pub fn Focus.refusal(self, rows: [Row]) -> Refusal? {
   most = most_blocks(rows)
@@ -14,7 +21,8 @@ pub fn Focus.refusal(self, rows: [Row]) -> Refusal? {
     return :no_such_block(absent)
   }
 
-  none
+  end = (try rows.last()).point.time
+  if @period.starts_after(end) { :starts_too_late(end) } else { none }
 }
 
 pub fn most_blocks(rows: [Row]) -> BlockCount {
@@ -31,4 +39,12 @@ pub fn Focus.blocks_shown(self, block_count: BlockCount) -> [Block] {
 // Only the change rows of other blocks are dropped.
 pub fn Focus.keeps(self, row: Row) -> Bool {
   if @blocks is some(listed) and row.cause is :change(block, _) { listed.has(block) } else { true }
+}
+
+// Returns the start and end of the rows that cover the period. They run from the last that's kept
+// before it to the first that's kept after it.
+pub fn Focus.window(self, rows: [Row]) -> (Int, Int) {
+  before = rows.find_last_where(row => @period.starts_after(row.point.time) and @keeps(row))
+  after = rows.find_where(row => @period.ends_before(row.point.time) and @keeps(row))
+  (before else 0, (after else rows.size - 1) + 1)
 }

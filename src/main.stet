@@ -1,12 +1,13 @@
-// ridetrace [--blocks LIST] [FILE]
+// ridetrace [--blocks LIST] [--from TIME] [--to TIME] [FILE]
 //
 // Prints a ride controller's binary trace as a timeline of which blocks were occupied.
 must only panic explicitly
 
 import cli
 import io
+import system
 import ./arguments
-import ./focus { Focus, Refusal }
+import ./focus { Focus, Period, Refusal }
 import ./report
 import ./timeline
 import ./track { Block }
@@ -15,15 +16,23 @@ import ./track { Block }
 data Options {
   file: cli.FileOrDash?,  // the trace, or - for standard input, which is the default
   blocks: Text?,          // show only these blocks, as in 2,5-7
+  from: Text?,            // start at this time, as in 1:02:03 or 1:02:03.456
+  to: Text?,              // end at this time
 }
 
-Options is cli.Cli { file as "FILE", blocks as "--blocks LIST" }
+Options is cli.Cli {
+  file as "FILE", blocks as "--blocks LIST", from as "--from TIME", to as "--to TIME"
+}
 
 fn Options.focus(self) -> Focus {
-  var wanted = Focus {}
-  if @blocks is some(list) { wanted.blocks = read_blocks(list) }
+  blocks = @blocks.map(list => read_blocks(list))
+  from = @from.map(time => read_time("--from", time))
+  to = @to.map(time => read_time("--to", time))
+  if from is some(start) and to is some(end) and start > end {
+    fail cli.invalid("ridetrace", "--from is after --to")
+  }
 
-  wanted
+  Focus { blocks, period: Period { from, to } }
 }
 
 fn read_blocks(list: Str) -> List<Block> {
@@ -33,10 +42,25 @@ fn read_blocks(list: Str) -> List<Block> {
   )
 }
 
+fn read_time(option: LogLine, time: Str) -> Int {
+  arguments.parse_time(time)
+    else fail cli.invalid("ridetrace", "{option} has to be a time, as H:MM:SS or H:MM:SS.mmm")
+}
+
 fn refusal_text(refusal: Refusal) -> LogLine {
   match refusal {
     :no_such_block(block) => "--blocks lists block {block}, which the trace doesn't have"
+    :starts_too_late(last) =>
+      "--from is after the last row, which is at {system.unquoted_line(report.time_text(last))}"
   }
+}
+
+fn faults_text(are_all_shown: Bool) -> LogLine {
+  if are_all_shown {
+    return "the trace has gaps or damage, which the timeline marks"
+  }
+
+  "the trace has gaps or damage; print the whole timeline to see where"
 }
 
 fn read_trace(file: cli.FileOrDash?) -> List<u8> { io.reader_or_stdin(file?.path()).read_all() }
@@ -81,7 +105,7 @@ fn main() -> u8 {
   }
 
   if rows.any(row => row.cause is :fault(_)) {
-    return io.report(1, "ridetrace: the trace has gaps or damage, which the timeline marks")
+    return io.report(1, "ridetrace: {faults_text(are_all_shown: not wanted.period.is_given())}")
   }
 
   0

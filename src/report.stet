@@ -14,16 +14,30 @@ data Widths { time: Int, sequence: Int }
 
 // Takes the whole timeline, and writes the part that's in focus.
 pub fn write<E>(rows: [Row], focus: Focus, add: fn([u8]) fails E) {
-  widths = widths_for(rows, focus)
+  (start, end) = focus.window(rows)
+  window = rows[start..end]
+  widths = widths_for(window, focus)
   add(legend)
+  if focus.period.is_given()
+      and window.any(row => row.point.time.is_uncertain and focus.keeps(row)) {
+    add(period_warning(rows))
+  }
+
   var headed: BlockCount? = none
-  for row in rows {
+  for row in window {
     if not focus.keeps(row) { continue }
     blocks = focus.blocks_shown(row.point.block_count)
     if headed != row.point.block_count { add("\n{heading(blocks, widths)}\n") }
     headed = row.point.block_count
     add("{row_text(row, blocks, widths)}\n")
   }
+}
+
+fn period_warning(rows: [Row]) -> Text {
+  last_certain = rows.last_where(row => not row.point.time.is_uncertain)
+    else panic("a timeline's first time is certain")
+  time = time_text(last_certain.point.time)
+  "Times after {time} are uncertain, so this may not be the period you asked for.\n"
 }
 
 fn widths_for(rows: [Row], focus: Focus) -> Widths {
@@ -92,7 +106,7 @@ fn symbol(row: Row, block: Block) -> Text {
 }
 
 // As in 1:02:03.456. The hours have no limit.
-fn time_text(time: Time) -> Text {
+pub fn time_text(time: Time) -> Text {
   mark = if time.is_uncertain { "~" } else { "" }
   seconds = time.ms / 1000
   clock = "{seconds / 3600}:{(seconds / 60 % 60).zero_pad(2)}:{(seconds % 60).zero_pad(2)}"
