@@ -12,6 +12,10 @@ pub fn Period.is_given(self) -> Bool { @from is not none or @to is not none }
 pub fn Period.starts_after(self, time: Time) -> Bool { @from is some(from) and time.ms < from }
 pub fn Period.ends_before(self, time: Time) -> Bool { @to is some(to) and time.ms > to }
 
+pub fn Period.touches(self, from: Time, to: Time) -> Bool {
+  not @ends_before(from) and not @starts_after(to)
+}
+
 // Why a timeline can't show what was asked for.
 pub type Refusal = no_such_block(Block) | starts_too_late(last: Time)
 

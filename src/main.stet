@@ -1,4 +1,4 @@
-// ridetrace [--blocks LIST] [--from TIME] [--to TIME] [FILE]
+// ridetrace [--blocks LIST] [--from TIME] [--to TIME] [--stretches] [FILE]
 //
 // Prints a ride controller's binary trace as a timeline of which blocks were occupied.
 must only panic explicitly
@@ -8,7 +8,7 @@ import io
 import system
 import ./arguments
 import ./focus { Focus, Period, Refusal }
-import ./report
+import ./report { View }
 import ./timeline
 import ./track { Block }
 
@@ -18,6 +18,7 @@ data Options {
   blocks: Text?,          // show only these blocks, as in 2,5-7
   from: Text?,            // start at this time, as in 1:02:03 or 1:02:03.456
   to: Text?,              // end at this time
+  stretches: Bool,        // list how long each block was occupied, clear or unknown
 }
 
 Options is cli.Cli {
@@ -68,7 +69,7 @@ fn read_trace(file: cli.FileOrDash?) -> List<u8> { io.reader_or_stdin(file?.path
 fn main() -> u8 {
   // The timeline is of the bytes that were read, and its rows are the ones that are printed.
   claim before timeline.rows_of(trace) { last read_trace(_) returned read and read == trace }
-  claim before report.write(rows, _, _) {
+  claim before report.write(rows, _, _, _) {
     last timeline.rows_of(_) returned found and found == rows
   }
 
@@ -100,12 +101,14 @@ fn main() -> u8 {
     return io.report(2, "ridetrace: {refusal_text(refusal)}")
   }
 
-  io.with_stdout(add => report.write(rows, wanted, add)) catch e {
+  view: View = if options.stretches { :stretches } else { :timeline }
+  io.with_stdout(add => report.write(rows, wanted, view, add)) catch e {
     return io.report(3, "ridetrace: the timeline is incomplete: {e}")
   }
 
   if rows.any(row => row.cause is :fault(_)) {
-    return io.report(1, "ridetrace: {faults_text(are_all_shown: not wanted.period.is_given())}")
+    are_all_shown = view is :timeline and not wanted.period.is_given()
+    return io.report(1, "ridetrace: {faults_text(are_all_shown)}")
   }
 
   0

@@ -1,6 +1,7 @@
-// Lays the timeline out as text. Time runs down the page, and each block has a column.
+// Lays the timeline or its stretches out as text.
 import ./continuity { Break, Missing }
-import ./focus { Focus }
+import ./focus { Focus, most_blocks }
+import ./stretches { Stretch }
 import ./timeline { Cause, Fault, Row, Time }
 import ./track { Block, BlockCount }
 
@@ -10,10 +11,26 @@ const legend = """
 
   """
 
+const stretches_legend = """
+  Times count from the first intact record. ~ marks an uncertain time or length.
+
+  """
+
+pub type View = timeline | stretches
+
 data Widths { time: Int, sequence: Int }
+data StretchWidths { from: Int, to: Int, length: Int }
 
 // Takes the whole timeline, and writes the part that's in focus.
-pub fn write<E>(rows: [Row], focus: Focus, add: fn([u8]) fails E) {
+pub fn write<E>(rows: [Row], focus: Focus, view: View, add: fn([u8]) fails E) {
+  match view {
+    :timeline => write_timeline(rows, focus, add)
+    :stretches => write_stretches(rows, focus, add)
+  }
+}
+
+// Time runs down the page, and each block has a column.
+fn write_timeline<E>(rows: [Row], focus: Focus, add: fn([u8]) fails E) {
   (start, end) = focus.window(rows)
   window = rows[start..end]
   widths = widths_for(window, focus)
@@ -103,6 +120,50 @@ fn symbol(row: Row, block: Block) -> Text {
     :occupied => "#"
     :clear => "."
   }
+}
+
+// The stretches are worked out twice, to fit the columns and to print them. All of them at once
+// could take many times the memory of the rows.
+fn write_stretches<E>(rows: [Row], focus: Focus, add: fn([u8]) fails E) {
+  var widths = StretchWidths { from: "from".size, to: "to".size, length: "length".size }
+  var has_uncertain_time = false
+  for_each_stretch(rows, focus, (_, stretch) => {
+    widths.from = max(widths.from, time_text(stretch.from).size)
+    widths.to = max(widths.to, time_text(stretch.to).size)
+    widths.length = max(widths.length, time_text(stretch.length).size)
+    if stretch.to.is_uncertain { has_uncertain_time = true }
+  })
+
+  add(stretches_legend)
+  if focus.period.is_given() and has_uncertain_time { add(period_warning(rows)) }
+  add("\n{stretch_columns("block", "from", "to", "state", "length", widths)}\n")
+  for_each_stretch(rows, focus, (block, stretch) => add("{stretch_text(block, stretch, widths)}\n"))
+}
+
+fn for_each_stretch<E>(rows: [Row], focus: Focus, visit: fn(Block, Stretch) fails E) {
+  for block in focus.blocks_shown(most_blocks(rows)) {
+    for span in stretches.spans_of(rows, block, focus.period) {
+      visit(block, stretches.describe(rows, block, span))
+    }
+  }
+}
+
+fn stretch_text(block: Block, stretch: Stretch, widths: StretchWidths) -> Text {
+  (from, to, length) = (time_text(stretch.from), time_text(stretch.to), time_text(stretch.length))
+  text = stretch_columns("{block}", from, to, stretch.state?.name else "unknown", length, widths)
+  if stretch.may_be_longer { "{text} or more" } else { text }
+}
+
+fn stretch_columns(
+  block: Str,
+  from: Str,
+  to: Str,
+  state: Str,
+  length: Str,
+  widths: StretchWidths,
+) -> Text {
+  times = "{from.pad_start(widths.from)}  {to.pad_start(widths.to)}"
+  "{block.pad_start("block".size)}  {times}  {state.pad_end(8)}  {length.pad_start(widths.length)}"
 }
 
 // As in 1:02:03.456. The hours have no limit.

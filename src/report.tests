@@ -5,7 +5,7 @@ import ./track { Occupancy }
 // Returns what follows the legend.
 fn printed(rows: [Row]) -> Text {
   var output = List<u8>()
-  write(rows, Focus {}, piece => output.extend(piece))
+  write(rows, Focus {}, :timeline, piece => output.extend(piece))
   output.utf8_lossy().trim_prefix(legend).trim_prefix("\n")
 }
 
