@@ -18,7 +18,7 @@ type Action = take_snapshot | toggle(Block)
 // What becomes of a record on its way to the file.
 type Fate = kept | lost | flipped(BytePosition, BitMask) | shortened(BytePosition)
 
-type Step =
+pub type Step =
   | single(Pause, Action, Fate)
   | intact(Pause, Action)  // Makes long unbroken runs likelier.
   | quiet(BurstSize)       // Snapshots, as far apart as they may be
@@ -147,6 +147,10 @@ fn ride_of(steps: [Step], block_count: BlockCount, first_counter: u16) -> Ride {
   var ride = Ride { block_count, sequence: 4_294_967_290, ms: first_counter }
   for step in steps { ride.go(step) }
   ride
+}
+
+pub fn trace_after(steps: [Step], block_count: BlockCount) -> List<u8> {
+  ride_of(steps, block_count, 0).trace
 }
 
 // What a technician reads from a row. The continuity tests tell one kind of break from another.

@@ -12,8 +12,8 @@ from make import change, snapshot
 MONTH_SECONDS = 30 * 24 * 3600
 
 
-def run(trace):
-    return subprocess.run([os.environ["PROGRAM"]], input=trace, capture_output=True, timeout=120)
+def run(trace, *options):
+    return subprocess.run([os.environ["PROGRAM"], *options], input=trace, capture_output=True, timeout=120)
 
 
 # Every four seconds: a snapshot, block 1 occupied, another snapshot, and block 1 clear.
@@ -29,6 +29,21 @@ result = run(month)
 assert result.returncode == 0, result.stderr
 assert result.stdout.count(b"block 1 occupied") == MONTH_SECONDS // 4
 assert result.stdout.endswith(b"\n719:59:59.000  2591999  . . . . . .  last intact record\n")
+
+# Its stretches, and then its last seconds in each view.
+listed = run(month, "--stretches")
+assert listed.returncode == 0, listed.stderr
+assert listed.stdout.count(b"  occupied    0:00:02.000\n") == MONTH_SECONDS // 4
+assert listed.stdout.endswith(b"\n    6    0:00:00.000  719:59:59.000  clear     719:59:59.000 or more\n")
+
+assert run(month, "--blocks", "2", "--from", "719:59:58").stdout.splitlines()[4:] == [
+    b"  0:00:00.000        0  .  snapshot",
+    b"719:59:59.000  2591999  .  last intact record",
+]
+assert run(month, "--stretches", "--blocks", "1", "--from", "719:59:58").stdout.splitlines()[3:] == [
+    b"    1  719:59:57.000  719:59:59.000  occupied  0:00:02.000",
+    b"    1  719:59:59.000  719:59:59.000  clear     0:00:00.000 or more",
+]
 
 # The same month twice over has the same rows, and one more.
 again = run(month + month)
@@ -88,3 +103,11 @@ printed = [" ".join(line.split()) for line in result.stdout.decode().splitlines(
 for line, wanted in zip(printed, expected):
     assert line == wanted, f"expected {wanted}\n but got {line}"
 assert len(printed) == len(expected)
+
+# Each of its blocks changes every 128 seconds, so that's the only length without "or more".
+result = run(trace, "--stretches")
+assert result.returncode == 1, result.stderr
+entries = [line.split() for line in result.stdout.decode().splitlines()[3:]]
+exact = {(int(block), length) for block, _, _, state, length, *more in entries if state != "unknown" and not more}
+assert exact == {(block, "0:02:08.000") for block in BLOCKS}
+assert [entry[4] for entry in entries if entry[3] == "unknown"] == ["0:00:01.000", "~0:00:50.000"] * 64
