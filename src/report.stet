@@ -107,7 +107,7 @@ fn columns(time: Str, sequence: Str, blocks: Str, widths: Widths) -> Text {
   "{time.pad_start(widths.time)}  {sequence.pad_start(widths.sequence)} {blocks}"
 }
 
-fn symbol(row: Row, block: Block) -> Text {
+fn symbol(row: Row, block: Block) -> Str {
   claim result
     == if row.occupancy is some(known) and block <= row.point.block_count {
       if known.bits & (1 << (block - 1)) == 0 { "." } else { "#" }
