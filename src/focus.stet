@@ -20,6 +20,22 @@ pub fn Period.touches(self, from: Time, to: Time) -> Bool {
 pub type Refusal = no_such_block(Block) | starts_too_late(last: Time)
 
 pub fn Focus.refusal(self, rows: [Row]) -> Refusal? {
+  spec has_every_block = if @blocks is some(listed) {
+    every block in listed {
+      any row in rows { block <= row.point.block_count }
+    }
+  }
+
+  claim if rows.last() is some(last) {
+    match result {
+      none => has_every_block and not @period.starts_after(last.point.time)
+      some(:no_such_block(block)) => @blocks is some(listed)
+        and listed.has(block)
+        and every row in rows { row.point.block_count < block }
+      some(:starts_too_late(time)) => time == last.point.time and @period.starts_after(time)
+    }
+  }
+
   most = most_blocks(rows)
   if @blocks is some(listed) and listed.first_where(block => block > most) is some(absent) {
     return :no_such_block(absent)
@@ -30,6 +46,9 @@ pub fn Focus.refusal(self, rows: [Row]) -> Refusal? {
 }
 
 pub fn most_blocks(rows: [Row]) -> BlockCount {
+  claim every row in rows { row.point.block_count <= result }
+  claim rows.size == 0 or any row in rows { row.point.block_count == result }
+
   var most: BlockCount = 1
   for row in rows { most = max(most, row.point.block_count) }
   most
@@ -48,7 +67,10 @@ pub fn Focus.keeps(self, row: Row) -> Bool {
 // Returns the start and end of the rows that cover the period. They run from the last that's kept
 // before it to the first that's kept after it.
 pub fn Focus.window(self, rows: [Row]) -> (Int, Int) {
-  before = rows.find_last_where(row => @period.starts_after(row.point.time) and @keeps(row))
+  claim 0 <= result.0 <= result.1 <= rows.size
+
   after = rows.find_where(row => @period.ends_before(row.point.time) and @keeps(row))
-  (before else 0, (after else rows.size - 1) + 1)
+  end = if after is some(index) { index + 1 } else { rows.size }
+  before = rows[..end].find_last_where(row => @period.starts_after(row.point.time) and @keeps(row))
+  (before else 0, end)
 }

@@ -9,6 +9,7 @@ import system
 import ./arguments
 import ./focus { Focus, Period, Refusal }
 import ./report { View }
+import ./rules
 import ./timeline
 import ./track { Block }
 
@@ -73,17 +74,25 @@ fn main() -> u8 {
     last timeline.rows_of(_) returned found and found == rows
   }
 
+  // What's printed is what the options picked, and never something that was refused.
+  claim before report.write(rows, picked, _, _) {
+    (last Options.focus(_) returned asked and asked == picked) and picked.refusal(rows) is none
+  }
+
   // Once the options ask for a timeline, exit codes 0 and 1 mean that it was written.
   claim cli.read<Options> called
   claim if result <= 1 {
     after cli.read<Options>(_) returned _ { report.write returned _ }
   }
 
-  // Once it's worked out, the exit code says whether it has a fault, unless the output was lost.
+  // Once it's worked out, the exit code says whether the whole of it has a fault, unless the
+  // options were refused or the output was lost.
   claim every timeline.rows_of(_) returned found {
     match found {
       none => result == 2
-      some(rows) => if io.with_stdout returned _ {
+      some(rows) => if Focus.refusal returned some(_) {
+        result == 2
+      } else if io.with_stdout returned _ {
         result == if any row in rows { row.cause is :fault(_) } { 1 } else { 0 }
       } else {
         result == 3
@@ -101,6 +110,7 @@ fn main() -> u8 {
     return io.report(2, "ridetrace: {refusal_text(refusal)}")
   }
 
+  proof rules.time_starts_at_zero(trace, rows)
   view: View = if options.stretches { :stretches } else { :timeline }
   io.with_stdout(add => report.write(rows, wanted, view, add)) catch e {
     return io.report(3, "ridetrace: the timeline is incomplete: {e}")

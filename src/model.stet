@@ -26,6 +26,8 @@ pub spec fn ms_at(records: [Used], at: Int) -> Int {
   require 0 <= at < records.size
   decreases at
 
+  claim result >= 0
+
   if at == 0 { return 0 }
   ms_at(records, at - 1) + continuity.elapsed_ms(records[at - 1].record, records[at].record)
 }

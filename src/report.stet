@@ -21,8 +21,18 @@ pub type View = timeline | stretches
 data Widths { time: Int, sequence: Int }
 data StretchWidths { from: Int, to: Int, length: Int }
 
+// Lengths are differences of times, and the warning about a period gives a certain time.
+pub spec fn is_printable(rows: [Row], focus: Focus) -> Bool {
+  (every row in rows { row.point.time.ms >= 0 })
+    and if focus.period.is_given() {
+      any row in rows { not row.point.time.is_uncertain }
+    }
+}
+
 // Takes the whole timeline, and writes the part that's in focus.
 pub fn write<E>(rows: [Row], focus: Focus, view: View, add: fn([u8]) fails E) {
+  proved require is_printable(rows, focus)
+
   match view {
     :timeline => write_timeline(rows, focus, add)
     :stretches => write_stretches(rows, focus, add)
@@ -31,6 +41,8 @@ pub fn write<E>(rows: [Row], focus: Focus, view: View, add: fn([u8]) fails E) {
 
 // Time runs down the page, and each block has a column.
 fn write_timeline<E>(rows: [Row], focus: Focus, add: fn([u8]) fails E) {
+  proved require is_printable(rows, focus)
+
   (start, end) = focus.window(rows)
   window = rows[start..end]
   widths = widths_for(window, focus)
@@ -51,6 +63,8 @@ fn write_timeline<E>(rows: [Row], focus: Focus, add: fn([u8]) fails E) {
 }
 
 fn period_warning(rows: [Row]) -> Text {
+  proved require any row in rows { not row.point.time.is_uncertain }
+
   last_certain = rows.last_where(row => not row.point.time.is_uncertain)
     else panic("a timeline's first time is certain")
   time = time_text(last_certain.point.time)
@@ -125,6 +139,8 @@ fn symbol(row: Row, block: Block) -> Str {
 // The stretches are worked out twice, to fit the columns and to print them. All of them at once
 // could take many times the memory of the rows.
 fn write_stretches<E>(rows: [Row], focus: Focus, add: fn([u8]) fails E) {
+  proved require is_printable(rows, focus)
+
   var widths = StretchWidths { from: "from".size, to: "to".size, length: "length".size }
   var has_uncertain_time = false
   for_each_stretch(rows, focus, (_, stretch) => {
@@ -141,6 +157,8 @@ fn write_stretches<E>(rows: [Row], focus: Focus, add: fn([u8]) fails E) {
 }
 
 fn for_each_stretch<E>(rows: [Row], focus: Focus, visit: fn(Block, Stretch) fails E) {
+  proved require is_printable(rows, focus)
+
   for block in focus.blocks_shown(most_blocks(rows)) {
     for span in stretches.spans_of(rows, block, focus.period) {
       visit(block, stretches.describe(rows, block, span))

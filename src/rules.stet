@@ -50,6 +50,15 @@ pub proof fn the_rows_span_the_records(trace: [u8], rows: [Row], i: Int) {
   lines_are_in_order(used, used.size - 1)
 }
 
+pub proof fn time_starts_at_zero(trace: [u8], rows: [Row]) {
+  require are_rows_of(rows, trace)
+
+  claim rows.size > 0 and rows[0].point.time == timeline.Time { ms: 0, is_uncertain: false }
+  claim every row in rows { row.point.time.ms >= 0 }
+
+  the_rows_span_the_records(trace, rows, 0)
+}
+
 // No row is dated from a stale record, or from one that's earlier in the file than a row above.
 pub proof fn the_rows_keep_the_order_of_the_file(trace: [u8], rows: [Row], above: Int, below: Int) {
   require are_rows_of(rows, trace), 0 <= above <= below < rows.size
