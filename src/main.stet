@@ -8,6 +8,7 @@ import io
 import system
 import ./arguments
 import ./focus { Focus, Period, Refusal }
+import ./picking
 import ./report { View }
 import ./rules
 import ./timeline
@@ -27,6 +28,8 @@ Options is cli.Cli {
 }
 
 fn Options.focus(self) -> Focus {
+  claim if succeeds { picking.runs_forward(result.period) }
+
   blocks = @blocks.map(list => read_blocks(list))
   from = @from.map(time => read_time("--from", time))
   to = @to.map(time => read_time("--to", time))

@@ -59,6 +59,37 @@ pub proof fn time_starts_at_zero(trace: [u8], rows: [Row]) {
   the_rows_span_the_records(trace, rows, 0)
 }
 
+// Rule 3, for any two rows.
+pub proof fn time_never_goes_back(trace: [u8], rows: [Row], above: Int, below: Int) {
+  require are_rows_of(rows, trace), 0 <= above <= below < rows.size
+  decreases below
+
+  claim rows[above].point.time.ms <= rows[below].point.time.ms
+
+  if above < below { time_never_goes_back(trace, rows, above, below - 1) }
+}
+
+// So dropping one hides nothing about the other blocks, or about how many there are.
+pub proof fn a_change_row_changes_one_block(trace: [u8], rows: [Row], i: Int) {
+  require are_rows_of(rows, trace), 0 <= i < rows.size
+
+  claim if rows[i].cause is :change(block, state) {
+    i > 0
+      and rows[i - 1].occupancy is some(before)
+      and rows[i].occupancy == before.changed(block, state)
+      and rows[i].point.block_count == rows[i - 1].point.block_count
+  }
+
+  // It comes from a change record that directly follows the last one used.
+  spec used = used_in(trace)
+  spec at = place_of(trace, i)
+  claim if rows[i].cause is :change(block, state) {
+    model.is_unbroken(used, at) and used[at].record.event == :change(block, state)
+  }
+
+  change_lines_follow_on(used, used.size - 1, i)
+}
+
 // No row is dated from a stale record, or from one that's earlier in the file than a row above.
 pub proof fn the_rows_keep_the_order_of_the_file(trace: [u8], rows: [Row], above: Int, below: Int) {
   require are_rows_of(rows, trace), 0 <= above <= below < rows.size
@@ -175,6 +206,30 @@ proof fn lines_hold(records: [Used], last: Int, i: Int, at: Int) {
   base = base_of(records, last)
   lines_are_in_order(records, base)
   if at < base { lines_hold(records, base, i, at) }
+}
+
+proof fn change_lines_follow_on(records: [Used], last: Int, i: Int) {
+  require 0 <= last < records.size
+  decreases last
+
+  spec lines = model.lines_to(records, last)
+  claim if lines.get(i) is some(line) and line.cause is :change(block, state) {
+    i > 0
+      and lines[i - 1].occupancy is some(before)
+      and line.occupancy == before.changed(block, state)
+      and model.is_unbroken(records, line.at)
+      and records[line.at].record.event == :change(block, state)
+      and records.get(lines[i - 1].at)?.record.block_count == records[line.at].record.block_count
+  }
+
+  claim if lines.last() is some(line) and line.occupancy is not none {
+    records.get(line.at)?.record.block_count == records[last].record.block_count
+  }
+
+  if last > 0 {
+    lines_are_in_order(records, base_of(records, last))
+    change_lines_follow_on(records, base_of(records, last), i)
+  }
 }
 
 proof fn faults_stay(records: [Used], last: Int) {
