@@ -74,7 +74,7 @@ pub proof fn a_change_row_changes_one_block(trace: [u8], rows: [Row], i: Int) {
   require are_rows_of(rows, trace), 0 <= i < rows.size
 
   claim if rows[i].cause is :change(block, state) {
-    i > 0
+    0 < i < rows.size - 1
       and rows[i - 1].occupancy is some(before)
       and rows[i].occupancy == before.changed(block, state)
       and rows[i].point.block_count == rows[i - 1].point.block_count

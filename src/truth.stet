@@ -76,12 +76,28 @@ pub proof fn a_row_tells_the_truth(trace: [u8], rows: [Row], i: Int, ride: [Fact
     rows[i].point.time.ms == ride[from].ms - ride[sources[0]].ms
   }
 
+  // While the blocks are shown, the time to the next row is the true time, marked or not.
+  claim if rows[i].occupancy is not none and rows.get(i + 1) is some(next) {
+    next.point.time.ms - rows[i].point.time.ms == ride[until].ms - ride[from].ms
+  }
+
+  // A change row is the very moment at which its block changed.
+  claim if rows[i].cause is :change(block, state) {
+    from > 0 and ride[from - 1].occupancy.state(block) != state
+  }
+
   (intact, records) = (scan.records_in(trace), rules.used_in(trace))
   selection.just_the_stale_are_left_out(intact, intact.size)
   used_sources = records.map(used => sources[used.index])
   (first, last) = (rules.place_of(trace, i), rules.place_of(trace, i + 1))
   rules.the_rows_span_the_records(trace, rows, i)
   a_record_tells_the_truth(records, first, ride, used_sources)
+  rules.the_rows_span_the_records(trace, rows, min(i + 1, rows.size - 1))
+  rules.a_change_row_changes_one_block(trace, rows, i)
+  if first > 0 {
+    a_pair_is_judged_rightly(ride, used_sources[first - 1], used_sources[first])
+  }
+
   if rows[i].occupancy is some(shown) {
     prove every at in first..last {
       model.is_unbroken(records, at + 1) and model.occupancy_at(records, at) == shown
@@ -190,6 +206,8 @@ proof fn a_run_is_whole(
 
   claim sources[last] == sources[first] + last - first
   claim every n in sources[first]..sources[last] { ride[n].occupancy == shown }
+  claim model.ms_at(records, last) - model.ms_at(records, first)
+    == ride[sources[last]].ms - ride[sources[first]].ms
 
   if first < last {
     a_run_is_whole(records, first, last - 1, shown, ride, sources)
