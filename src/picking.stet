@@ -48,10 +48,6 @@ pub proof fn just_the_period_is_picked(trace: [u8], rows: [Row], focus: Focus, i
   prove every earlier in 0..i { rows[earlier].point.time.ms <= rows[i].point.time.ms } by {
     rules.time_never_goes_back(trace, rows, earlier, i)
   }
-
-  prove every later in i..rows.size { rows[i].point.time.ms <= rows[later].point.time.ms } by {
-    rules.time_never_goes_back(trace, rows, i, later)
-  }
 }
 
 // Rule 10: takes any row of the whole timeline that holds at some instant of the period. The
@@ -68,11 +64,7 @@ pub proof fn picking_hides_nothing(trace: [u8], rows: [Row], focus: Focus, i: In
 
   dropped_rows_say_nothing_new(trace, rows, focus, i, block)
   rules.time_never_goes_back(trace, rows, shown, i)
-  prove every later in i + 1..rows.size { not is_early(rows[later], focus.period) } by {
-    rules.time_never_goes_back(trace, rows, i + 1, later)
-  }
-
-  just_the_period_is_picked(trace, rows, focus, shown)
+  prove every later in i + 1..rows.size { not is_early(rows[later], focus.period) }
 }
 
 // The nearest row at or above the row `i` that the list leaves.
