@@ -34,17 +34,43 @@ To print that part alone, start at its offset. Add 1, since `tail` counts from 1
 
     tail -c +$((816 + 1)) samples/swapped.trace | out/ridetrace
 
+## Closing in on a stop
+Four options work in any combination.
+
+| Option | Effect |
+|-|-|
+| `--blocks 2,5-7` | Shows only those blocks, and drops the others' change rows. A block is `?` in rows that lack it. |
+| `--from TIME`, `--to TIME` | Prints the period's rows, both ends included, and one row on either side. A time is `H:MM:SS` or `H:MM:SS.mmm`. |
+| `--stretches` | Lists how long each block was occupied, clear or unknown, in place of the timeline. Any stretch that touches the period is listed whole. |
+
+`out/ridetrace --stretches --blocks 2 --from 0:00:20 --to 0:00:45 samples/missing.trace` prints:
+
+    Times count from the first intact record. ~ marks an uncertain time or length.
+
+    block         from           to  state          length
+        2  0:00:03.120  0:00:28.000  occupied  0:00:24.880 or more
+        2  0:00:28.000  0:00:34.000  unknown   0:00:06.000
+        2  0:00:34.000  0:00:41.500  clear     0:00:07.500 or more
+        2  0:00:41.500  0:01:11.700  occupied  0:00:30.200
+
+- `or more` means that the change at the stretch's start or end wasn't seen.
+- A length only gets a `~` if time was lost within that stretch. So it can be exact between two uncertain times.
+- The period is compared with the printed times, `~` or not. If one that's printed has a `~`, a line under the legend warns that this may not be the period you asked for.
+
+## Exit codes, samples and size
+Codes 0 and 1 judge the whole trace, whatever part of it is printed.
+
 | Exit code | Meaning |
 |-|-|
-| 0 | The timeline was printed, and no fault was found. |
-| 1 | It was printed, and marks a fault: a gap, damage, a stale record, a cut, a restart, or a record that doesn't fit the ones before it. |
-| 2 | Nothing was printed: a wrong option, an unreadable file, or no intact record. |
+| 0 | The timeline or its stretches were printed, and no fault was found. |
+| 1 | They were printed, and the trace has a fault: a gap, damage, a stale record, a cut, a restart, or a record that doesn't fit the ones before it. |
+| 2 | Nothing was printed: a wrong option, a block that no row has, `--from` after the last row, an unreadable file, or no intact record. |
 | 3 | The output couldn't be written. |
 | 141 | Its reader stopped early, as with `\| head`. |
 
 samples/ has one made-up ride seven ways: whole, missing, damaged, long-gap, restart, swapped and cut-off. Each `.trace` has its timeline beside it, and `python3 samples/make.py` writes the traces again.
 
-The whole trace is held in memory. A month of one record a second (62 MB) takes about a second and 140 MB. With 64 blocks and two faults after every record, it takes about 9 seconds and 490 MB.
+The whole trace is held in memory. A month of one record a second (62 MB) takes about a second and 140 MB. With 64 blocks and two faults after every record, it takes about 8 seconds and 490 MB. `--stretches` needs little more memory, and prints over a million stretches a second. That worst month has five million for each block, and listing five minutes of them on all 64 takes about 11 seconds.
 
 ## Limits
 - An old record from another boot still looks like a restart, if nothing as new from that boot came before it. Its blocks are then shown, and later times are uncertain.
@@ -52,7 +78,7 @@ The whole trace is held in memory. A month of one record a second (62 MB) takes 
 - While the blocks are unknown, changes aren't shown, even if their records are intact.
 - A record that lost up to three last bytes counts as intact if the next record begins with the same bytes. The timeline is right, and no fault is marked.
 - If reading the file fails midway, nothing is printed, and the exit code is 2.
-- The timeline relies on the controller's promises in FORMAT.md. If it stalls for a whole rollover, nothing shows that: a stall of 66 seconds reads as 0.464, with no `~`. If it uses a boot number twice, the two starts are taken for one, so an unmarked time could be wrong, or the second's records left out as stale.
+- The timeline and its lengths rely on the controller's promises in FORMAT.md. If it stalls for a whole rollover, nothing shows that: a stall of 66 seconds reads as 0.464, with no `~`. If it uses a boot number twice, the two starts are taken for one, so an unmarked time could be wrong, or the second's records left out as stale.
 
 ## What's proved
 The proofs follow a trace from its bytes to its rows. A row is a time, a record's number, the blocks and a cause, before they're laid out as text. The names in brackets are files in src/.
@@ -65,8 +91,11 @@ The proofs follow a trace from its bytes to its rows. A row is a time, a record'
 - Between one record that's used and the next, the blocks are shown just when a snapshot and an unbroken run of changes give them, the next record follows directly, and no contradiction reaches back that far. Any unreadable bytes, stale record or missing record there make all unknown. (rules)
 - Time never goes back, and an uncertain time is never followed by a certain one. A restart, an overdue record and a new number of blocks each make it uncertain. After a restart, it goes on by the new counter. (timeline, continuity)
 - A file that's cut off has the whole file's rows, down to the last snapshot or change row whose record ends before the cut. (cuts)
-- Given valid options that don't ask for help, it only exits with 0 or 1 after it has passed all the rows to the printer, and that has finished. The code is then 0 if the trace has no fault, and 1 if it has any. NOTES.md says what counts as one. (main, rules)
-- In the text made for a row's blocks, each block's column has that block's `#`, `.` or `?`. (report)
+- Given valid options that don't ask for help, it only exits with 0 or 1 after it has passed all the rows to the printer, with the period and blocks that it read, and that has finished. The code is then 0 if the trace has no fault, and 1 if it has any. NOTES.md says what counts as one. (main, rules)
+- A well-formed period and list are refused just when no row has some listed block, or the period starts after the last row. The exit code is then 2. (focus, main)
+- Of the rows that `--blocks` leaves, those picked are just the ones in the period, the last before it and the first after it. For each row of the whole timeline that holds at some instant of the period, the nearest picked row at or above it says the same of every listed block. (picking)
+- The stretches found for a block are just its longest runs of one state that touch the period, each once and in order. (stretches)
+- In the text made for a row's blocks, each block's column has that block's `#`, `.` or `?`, and it's `?` if the row lacks the block. (report)
 - Working out the rows always ends, and no input makes this program's own code overflow or read out of range. The one exception is checked at run time: it stops if a trace covers 292 million years.
 
 **For a controller that keeps FORMAT.md's promises,** however its records are lost, repeated or reordered, and whatever bytes come between them:
@@ -74,11 +103,13 @@ The proofs follow a trace from its bytes to its rows. A row is a time, a record'
 - Within a boot, no row shows an earlier moment than a row above it, and no row comes from a second copy of a record. A record is left out as stale just when one at least as new, from its boot, came before it in the file. (truth)
 - A time with no `~` is the true time since the first intact record. (truth)
 - From one record to a later one with the same boot and number of blocks, a gap is always noticed, and makes the time uncertain exactly when it could hide a rollover. (continuity)
+- Through an occupied or clear stretch, the block really was so, and its length is the true time from its start to its end, even if those times have a `~`. Without `or more`, the block wasn't so just before it or just after. (lengths)
 
-These four assume that the controller wrote at most 2³¹ records, and that damage hasn't made up a record that it never wrote. Damage to several bytes can pass the checksum, about once in four billion times.
+These five assume that the controller wrote at most 2³¹ records, and that damage hasn't made up a record that it never wrote. Damage to several bytes can pass the checksum, about once in four billion times.
 
 ## What's only tested
 - The rest of the printed text: that each row is printed once and under the right heading, the digits of its time and its record's number, and the words for its cause. Generated rows, and each block of every size of ride, are printed and read back.
+- That just the picked rows and the stretches found are printed, for the right blocks, and the stretches' text. So too the warning about a period, an unknown stretch's length and its `~`, and that `or more` is left off where it should be. On generated rides, both views are compared with what the whole timeline's text gives by hand.
 - That the command reads all of the file or standard input, and its options and messages.
 - Speed, on a month of records. Memory is only measured by hand.
 

@@ -34,6 +34,10 @@ tail -c +$((816 + 1)) "$samples/swapped.trace" > older
 expect_exit 0 "$PROGRAM" < older
 { head -n 13 "$samples/whole.txt"; echo '0:00:48.000    1032  . # # . . .  last intact record'; } | diff - out
 
+# README.md's example of stretches is what's printed.
+expect_exit 1 "$PROGRAM" --stretches --blocks 2 --from 0:00:20 --to 0:00:45 "$samples/missing.trace"
+grep -A 6 '^    Times count from' "$samples/../README.md" | cut -c 5- | diff - out
+
 cat "$samples/whole.trace" | "$PROGRAM" > out
 diff "$samples/whole.txt" out
 
