@@ -1,13 +1,13 @@
 # Notes
 
 ## Open questions
-None.
+- With `--ends-at`, which times should have a `~` if the trace lost time, as at a restart or a gap that could hide a rollover? The ticket doesn't say. The clock is set from the end, so it's the times before the loss that may be wrong, and rule 4 needs them marked. That rule also marks every later time, as the row's words say. So for now every time in such a trace has a `~`. Those after the last loss are as right as the TIME given, and could go unmarked if the owner changes rule 4's second sentence.
 
 ## Rules that must always hold
 1. A block is never shown as occupied or clear on a guess.
 2. After a missing, damaged or stale record, every block is unknown from the last trustworthy record until the next full snapshot that's used, and no longer.
 3. Time never runs backward, however often the counter rolls over.
-4. A time that isn't marked uncertain is right. Once a gap could have hidden a whole rollover, every later time is marked.
+4. A time that isn't marked uncertain is right. Once a gap could have hidden a whole rollover, every later time is marked. With `--ends-at`, this takes the TIME given to be right, and every earlier time is marked too.
 5. A file that's cut off still shows everything before the cut.
 6. Damage doesn't hide the intact records after it, unless it passes the checksum, and no file crashes the program.
 7. Within a boot, no row shows an earlier moment of the ride than a row above it.
@@ -15,6 +15,7 @@ None.
 9. Every intact record that isn't stale is used, and every stale one is counted in a row.
 10. Picking a period or blocks never changes or hides what the whole timeline says of those blocks in that period.
 11. An occupied or clear stretch's length is how long the block really was so. With `or more`, it was at least that long.
+12. Setting the clock never changes the order of the rows, or the difference between any two rows' times.
 
 ## Other rules
 - Blocks are unknown before the first snapshot. That isn't a fault.
@@ -36,5 +37,7 @@ None.
 - A time without milliseconds means `.000`, so `--to 0:00:05` ends before 0:00:05.001.
 - A block's number and a time's hours may have leading zeros. A space, a sign, a `~` or an empty item makes a list or a time malformed.
 - If an option is given twice, the last one counts.
-- Malformed options are refused before the trace is read. If a block and `--from` are both beyond the trace, only `--blocks` is named.
+- Malformed options are refused before the trace is read. Only one mistake is named. Among malformed options, and then among those that don't fit the trace, the order is `--ends-at`, `--blocks`, `--from`, `--to`.
+- A row's time keeps its `~` in a refusal. The legend's time and the earliest TIME that would do never have one, since they're values of `--ends-at`.
+- If `--ends-at` leaves no time certain, the warning about a period begins `All times are uncertain`.
 - With a period or `--stretches`, the message for exit code 1 never says that the faults are marked, since some may not be printed. It points to the whole timeline.
