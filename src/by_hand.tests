@@ -8,7 +8,7 @@ import ./track { Block, BlockCount, all_blocks }
 
 fn printed(rows: [Row], focus: Focus, view: View) -> List<Text> {
   var output = List<u8>()
-  report.write(rows, focus, view, piece => output.extend(piece))
+  report.write(rows, focus, view, none, piece => output.extend(piece))
   output.utf8_lossy().lines().map(line => "{line}")
 }
 

@@ -1,4 +1,4 @@
-// ridetrace [--blocks LIST] [--from TIME] [--to TIME] [--stretches] [FILE]
+// ridetrace [--blocks LIST] [--from TIME] [--to TIME] [--stretches] [--ends-at TIME] [FILE]
 //
 // Prints a ride controller's binary trace as a timeline of which blocks were occupied.
 must only panic explicitly
@@ -7,6 +7,7 @@ import cli
 import io
 import system
 import ./arguments
+import ./clock
 import ./focus { Focus, Period, Refusal }
 import ./picking
 import ./report { View }
@@ -21,11 +22,18 @@ data Options {
   from: Text?,            // start at this time, as in 1:02:03 or 1:02:03.456
   to: Text?,              // end at this time
   stretches: Bool,        // list how long each block was occupied, clear or unknown
+  ends_at: Text?,         // show clock times, with the last intact record at this time
 }
 
 Options is cli.Cli {
-  file as "FILE", blocks as "--blocks LIST", from as "--from TIME", to as "--to TIME"
+  file as "FILE",
+  blocks as "--blocks LIST",
+  from as "--from TIME",
+  to as "--to TIME",
+  ends_at as "--ends-at TIME"
 }
+
+fn Options.end_time(self) -> Int? { @ends_at.map(time => read_time("--ends-at", time)) }
 
 fn Options.focus(self) -> Focus {
   claim if succeeds { picking.runs_forward(result.period) }
@@ -60,6 +68,11 @@ fn refusal_text(refusal: Refusal) -> LogLine {
   }
 }
 
+fn too_early_text(refusal: clock.TooEarly) -> LogLine {
+  earliest = system.unquoted_line(report.ms_text(refusal.earliest_ms))
+  "--ends-at would put the first row before 0:00:00.000, so it has to be {earliest} or later"
+}
+
 fn faults_text(are_all_shown: Bool) -> LogLine {
   if are_all_shown {
     return "the trace has gaps or damage, which the timeline marks"
@@ -73,12 +86,12 @@ fn read_trace(file: cli.FileOrDash?) -> List<u8> { io.reader_or_stdin(file?.path
 fn main() -> u8 {
   // The timeline is of the bytes that were read, and its rows are the ones that are printed.
   claim before timeline.rows_of(trace) { last read_trace(_) returned read and read == trace }
-  claim before report.write(rows, _, _, _) {
+  claim before report.write(rows, _, _, _, _) {
     last timeline.rows_of(_) returned found and found == rows
   }
 
   // What's printed is what the options picked, and never something that was refused.
-  claim before report.write(rows, picked, _, _) {
+  claim before report.write(rows, picked, _, _, _) {
     (last Options.focus(_) returned asked and asked == picked) and picked.refusal(rows) is none
   }
 
@@ -104,18 +117,23 @@ fn main() -> u8 {
   }
 
   options = cli.read<Options>("ridetrace") catch e { return cli.report(e) }
+  ends_at = options.end_time() catch e { return cli.report(e) }
   wanted = options.focus() catch e { return cli.report(e) }
   trace = read_trace(options.file) catch e { return io.report(2, "ridetrace: {e}") }
-  rows = timeline.rows_of(trace)
+  var rows = timeline.rows_of(trace)
     else return io.report(2, "ridetrace: no intact record in {trace.size} bytes of input")
+
+  proof rules.time_starts_at_zero(trace, rows)
+  if ends_at is some(ms) {
+    clock.set(edit rows, ms) catch e { return io.report(2, "ridetrace: {too_early_text(e)}") }
+  }
 
   if wanted.refusal(rows) is some(refusal) {
     return io.report(2, "ridetrace: {refusal_text(refusal)}")
   }
 
-  proof rules.time_starts_at_zero(trace, rows)
   view: View = if options.stretches { :stretches } else { :timeline }
-  io.with_stdout(add => report.write(rows, wanted, view, add)) catch e {
+  io.with_stdout(add => report.write(rows, wanted, view, ends_at, add)) catch e {
     return io.report(3, "ridetrace: the timeline is incomplete: {e}")
   }
 

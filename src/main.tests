@@ -536,3 +536,127 @@ test "a stretch is unknown where the block is lacking, and its end can bring the
     """
   expect_outcome("--stretches --blocks 12 --to 0:00:01", trace_of(enlarged), faulty(stdout))
 }
+
+// It lasts 9.2 seconds.
+const one_train: List<Record> = [
+  snapshot(20, 1047, 0b0001),
+  change(21, 2322, 2, :occupied),
+  snapshot(22, 3847, 0b0011),
+  change(23, 4866, 1, :clear),
+  snapshot(24, 6416, 0b0010),
+  change(25, 7701, 3, :occupied),
+  change(26, 8982, 2, :clear),
+  snapshot(27, 10_247, 0b0100),
+]
+
+// The gap is too short to hide a rollover, and the last record is a repeat.
+const patchy: List<Record> = [
+  snapshot(40, 28_692, 0b0001),
+  change(41, 29_957, 2, :occupied),
+  snapshot(42, 31_254, 0b0011),
+  snapshot(62, 515, 0b0100),
+  change(63, 1812, 4, :occupied),
+  change(64, 3091, 3, :clear),
+  snapshot(65, 4356, 0b1000),
+  snapshot(62, 515, 0b0100),
+]
+
+test "--ends-at moves every time, and the column fits them" with scenarios {
+  stdout = """
+    # occupied   . clear   ? unknown   ~ uncertain time
+    Each row holds until the next. The last intact record is set to 10:00:04.000.
+
+            time  record  1 2 3 4
+     9:59:54.800      20  # . . .  snapshot
+     9:59:56.075      21  # # . .  block 2 occupied
+     9:59:58.619      23  . # . .  block 1 clear
+    10:00:01.454      25  . # # .  block 3 occupied
+    10:00:02.735      26  . . # .  block 2 clear
+    10:00:04.000      27  . . # .  last intact record
+
+    """
+  args = "--ends-at 10:00:04"
+  expect_outcome(args, trace_of(one_train), CommandResult { stdout })
+}
+
+test "clock times run past 24 hours, and a stale record doesn't set them" with scenarios {
+  stdout = """
+    # occupied   . clear   ? unknown   ~ uncertain time
+    Each row holds until the next. The last intact record is set to 24:00:02.500.
+
+            time  record  1 2 3 4
+    23:59:21.300      40  # . . .  snapshot
+    23:59:22.565      41  # # . .  block 2 occupied
+    23:59:23.862      42  ? ? ? ?  records 43 to 61 are missing
+    23:59:58.659      62  . . # .  snapshot
+    23:59:59.956      63  . . # #  block 4 occupied
+    24:00:01.235      64  . . . #  block 3 clear
+    24:00:02.500      65  . . . #  last intact record
+    24:00:02.500      65  ? ? ? ?  1 late or repeated record at offset 168, left out
+
+    """
+  stderr = "ridetrace: the trace has gaps or damage, which the timeline marks\n"
+  args = "--ends-at 24:00:02.500"
+  expect_outcome(args, trace_of(patchy), CommandResult { exit_code: 1, stdout, stderr })
+}
+
+test "the clock is set from the whole trace, and a period is in clock times" with scenarios {
+  stdout = """
+    # occupied   . clear   ? unknown   ~ uncertain time
+    Each row holds until the next. The last intact record is set to 14:32:10.000.
+
+            time  record  1 3
+    14:32:00.800      20  # .  snapshot
+    14:32:04.619      23  . .  block 1 clear
+    14:32:07.454      25  . #  block 3 occupied
+
+    """
+  args = "--ends-at 14:32:10 --blocks 1,3 --from 14:32:04 --to 14:32:05"
+  expect_outcome(args, trace_of(one_train), CommandResult { stdout })
+}
+
+test "stretches have clock times, and a period may start before the first row" with scenarios {
+  stdout = """
+    The last intact record is set to 9:15:00.000. ~ marks an uncertain time or length.
+
+    block         from           to  state          length
+        2  9:14:18.800  9:14:20.065  clear     0:00:01.265 or more
+        2  9:14:20.065  9:14:21.362  occupied  0:00:01.297 or more
+        2  9:14:21.362  9:14:56.159  unknown   0:00:34.797
+
+    """
+  args = "--ends-at 09:15:00 --stretches --blocks 2 --from 9:00:00 --to 9:14:30"
+  expect_outcome(args, trace_of(patchy), faulty(stdout))
+}
+
+test "the earliest time to end at leaves the first row at zero" with scenarios {
+  stdout = """
+    # occupied   . clear   ? unknown   ~ uncertain time
+    Each row holds until the next. The last intact record is set to 0:00:09.200.
+
+           time  record  2
+    0:00:00.000      20  .  snapshot
+    0:00:01.275      21  #  block 2 occupied
+    0:00:07.935      26  .  block 2 clear
+    0:00:09.200      27  .  last intact record
+
+    """
+  args = "--ends-at 0:00:09.200 --blocks 2"
+  expect_outcome(args, trace_of(one_train), CommandResult { stdout })
+}
+
+const too_early = "--ends-at would put the first row before 0:00:00.000, so it has to be"
+
+test "a time to end at that's malformed or too early is refused first" with scenarios {
+  (args, words) = each(
+    ("--ends-at 14:32", "--ends-at has to be a time"),
+    ("--blocks 0 --from 5 --ends-at 14:32", "--ends-at has to be a time"),
+    ("--ends-at 0:00:09.199", "{too_early} 0:00:09.200 or later\n"),
+    ("--blocks 5 --from 1:00:00 --ends-at 0:00:00", "{too_early} 0:00:09.200 or later\n"),
+  )
+  expect_refusal(args, one_train, words)
+}
+
+test "the earliest time to end at has no mark, so that it can be given back" with scenarios {
+  expect_refusal("--ends-at 0:00:06", enlarged, "{too_early} 0:00:06.662 or later\n")
+}

@@ -5,17 +5,6 @@ import ./stretches { Stretch }
 import ./timeline { Cause, Fault, Row, Time }
 import ./track { Block, BlockCount }
 
-const legend = """
-  # occupied   . clear   ? unknown   ~ uncertain time
-  Each row holds until the next. Times count from the first intact record.
-
-  """
-
-const stretches_legend = """
-  Times count from the first intact record. ~ marks an uncertain time or length.
-
-  """
-
 pub type View = timeline | stretches
 
 data Widths { time: Int, sequence: Int }
@@ -29,13 +18,31 @@ pub spec fn is_printable(rows: [Row], focus: Focus) -> Bool {
     }
 }
 
-// Takes the whole timeline, and writes the part that's in focus.
-pub fn write<E>(rows: [Row], focus: Focus, view: View, add: fn([u8]) fails E) {
+// Takes the whole timeline, and writes the part that's in focus. If its clock was set, `ends_at` is
+// the time that it was set to.
+pub fn write<E>(rows: [Row], focus: Focus, view: View, ends_at: Int?, add: fn([u8]) fails E) {
   proved require is_printable(rows, focus)
 
+  add(legend(view, ends_at))
   match view {
     :timeline => write_timeline(rows, focus, add)
     :stretches => write_stretches(rows, focus, add)
+  }
+}
+
+fn legend(view: View, ends_at: Int?) -> Text {
+  origin = match ends_at {
+    some(ms) => "The last intact record is set to {ms_text(ms)}."
+    none => "Times count from the first intact record."
+  }
+
+  match view {
+    :timeline => """
+      # occupied   . clear   ? unknown   ~ uncertain time
+      Each row holds until the next. {origin}
+
+      """
+    :stretches => "{origin} ~ marks an uncertain time or length.\n"
   }
 }
 
@@ -46,7 +53,6 @@ fn write_timeline<E>(rows: [Row], focus: Focus, add: fn([u8]) fails E) {
   (start, end) = focus.window(rows)
   window = rows[start..end]
   widths = widths_for(window, focus)
-  add(legend)
   if focus.period.is_given()
       and window.any(row => row.point.time.is_uncertain and focus.keeps(row)) {
     add(period_warning(rows))
@@ -150,7 +156,6 @@ fn write_stretches<E>(rows: [Row], focus: Focus, add: fn([u8]) fails E) {
     if stretch.to.is_uncertain { has_uncertain_time = true }
   })
 
-  add(stretches_legend)
   if focus.period.is_given() and has_uncertain_time { add(period_warning(rows)) }
   add("\n{stretch_columns("block", "from", "to", "state", "length", widths)}\n")
   for_each_stretch(rows, focus, (block, stretch) => add("{stretch_text(block, stretch, widths)}\n"))
@@ -191,6 +196,9 @@ pub fn time_text(time: Time) -> Text {
   clock = "{seconds / 3600}:{(seconds / 60 % 60).zero_pad(2)}:{(seconds % 60).zero_pad(2)}"
   "{mark}{clock}.{(time.ms % 1000).zero_pad(3)}"
 }
+
+// A time that an option could give, which has no mark.
+pub fn ms_text(ms: Int) -> Text { time_text(Time { ms, is_uncertain: false }) }
 
 fn cause_text(cause: Cause) -> Text {
   match cause {

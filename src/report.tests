@@ -5,8 +5,8 @@ import ./track { Occupancy }
 // Returns what follows the legend.
 fn printed(rows: [Row]) -> Text {
   var output = List<u8>()
-  write(rows, Focus {}, :timeline, piece => output.extend(piece))
-  output.utf8_lossy().trim_prefix(legend).trim_prefix("\n")
+  write(rows, Focus {}, :timeline, none, piece => output.extend(piece))
+  output.utf8_lossy().trim_prefix(legend(:timeline, none)).trim_prefix("\n")
 }
 
 fn table_of(records: [Record]) -> Text {
