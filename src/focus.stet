@@ -17,7 +17,7 @@ pub fn Period.touches(self, from: Time, to: Time) -> Bool {
 }
 
 // Why a timeline can't show what was asked for.
-pub type Refusal = no_such_block(Block) | starts_too_late(last: Time)
+pub type Refusal = no_such_block(Block) | starts_too_late(last: Time) | ends_too_early(first: Time)
 
 pub fn Focus.refusal(self, rows: [Row]) -> Refusal? {
   spec has_every_block = if @blocks is some(listed) {
@@ -26,13 +26,16 @@ pub fn Focus.refusal(self, rows: [Row]) -> Refusal? {
     }
   }
 
-  claim if rows.last() is some(last) {
+  claim if rows.first() is some(first) and rows.last() is some(last) {
     match result {
-      none => has_every_block and not @period.starts_after(last.point.time)
+      none => has_every_block
+        and not @period.starts_after(last.point.time)
+        and not @period.ends_before(first.point.time)
       some(:no_such_block(block)) => @blocks is some(listed)
         and listed.has(block)
         and every row in rows { row.point.block_count < block }
       some(:starts_too_late(time)) => time == last.point.time and @period.starts_after(time)
+      some(:ends_too_early(time)) => time == first.point.time and @period.ends_before(time)
     }
   }
 
@@ -42,7 +45,9 @@ pub fn Focus.refusal(self, rows: [Row]) -> Refusal? {
   }
 
   end = (try rows.last()).point.time
-  if @period.starts_after(end) { :starts_too_late(end) } else { none }
+  if @period.starts_after(end) { return :starts_too_late(end) }
+  start = rows[0].point.time
+  if @period.ends_before(start) { :ends_too_early(start) } else { none }
 }
 
 pub fn most_blocks(rows: [Row]) -> BlockCount {

@@ -65,6 +65,8 @@ fn refusal_text(refusal: Refusal) -> LogLine {
     :no_such_block(block) => "--blocks lists block {block}, which the trace doesn't have"
     :starts_too_late(last) =>
       "--from is after the last row, which is at {system.unquoted_line(report.time_text(last))}"
+    :ends_too_early(first) =>
+      "--to is before the first row, which is at {system.unquoted_line(report.time_text(first))}"
   }
 }
 

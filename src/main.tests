@@ -660,3 +660,27 @@ test "a time to end at that's malformed or too early is refused first" with scen
 test "the earliest time to end at has no mark, so that it can be given back" with scenarios {
   expect_refusal("--ends-at 0:00:06", enlarged, "{too_early} 0:00:06.662 or later\n")
 }
+
+test "a period that misses the moved times is refused, after any block" with scenarios {
+  (args, words) = each(
+    ("--to 0:00:05", "--to is before the first row, which is at 14:32:00.800\n"),
+    ("--stretches --to 14:32:00.799", "--to is before the first row, which is at 14:32:00.800\n"),
+    ("--from 14:32:10.001", "--from is after the last row, which is at 14:32:10.000\n"),
+    ("--to 0:00:05 --blocks 5", "--blocks lists block 5"),
+  )
+  expect_refusal("--ends-at 14:32:10 {args}", one_train, words)
+}
+
+test "a period may end at the first row" with scenarios {
+  stdout = """
+    # occupied   . clear   ? unknown   ~ uncertain time
+    Each row holds until the next. The last intact record is set to 10:00:04.000.
+
+           time  record  1 2 3 4
+    9:59:54.800      20  # . . .  snapshot
+    9:59:56.075      21  # # . .  block 2 occupied
+
+    """
+  args = "--ends-at 10:00:04 --to 9:59:54.800"
+  expect_outcome(args, trace_of(one_train), CommandResult { stdout })
+}
