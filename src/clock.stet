@@ -11,5 +11,11 @@ pub fn set(edit rows: List<Row>, ends_at: Int) {
 
   end = rows[rows.size - 1].point.time
   if ends_at < end.ms { fail TooEarly { earliest_ms: end.ms } }
-  for edit row in rows { row.point.time.ms += ends_at - end.ms }
+
+  // If the end is uncertain, time was lost somewhere. The rows after that are marked already, and
+  // those before it are now counted back across it, so they could be wrong too.
+  for edit row in rows {
+    row.point.time.ms += ends_at - end.ms
+    if end.is_uncertain { row.point.time.is_uncertain = true }
+  }
 }

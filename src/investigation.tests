@@ -1,5 +1,6 @@
 // Runs a made-up ride, spoils its trace, and compares the timeline with what really happened. The
 // expected rows come from the spec and the ride's true clock, and not from the records.
+import ./clock
 import ./controller { encode }
 import ./record { Event, Record }
 import ./timeline { Point, Time }
@@ -42,6 +43,9 @@ data Fact {
   shows_unrecorded_change: Bool,
   bytes: List<u8>,
 }
+
+// The controller starts once a year, and is off for most of it.
+fn Fact.clock_ms(self) -> Int { Int(@boot) * (24h * 365).ms() + @ms }
 
 // What's left of a record begins at `start` in the file.
 data Arrival { fact: Fact, start: Int }
@@ -305,6 +309,29 @@ test "a file cut anywhere shows all that came before" (
   ride = ride_of(steps, blocks, counter)
   before_cut = ride.trace[..Int(cut) % (ride.trace.size + 1)]
   expect readings(before_cut) == expected_readings(ride, before_cut)
+}
+
+test "an unmarked clock time is what the ride's own clock showed" (
+  steps: List<Step>,
+  blocks: BlockCount,
+  counter: u16,
+) {
+  // A stall breaks the controller's promise, and can hide a rollover with no sign.
+  ride = ride_of(steps.filter(step => step is not :stall(_)), blocks, counter)
+  var rows = timeline.rows_of(ride.trace) else return
+  intact = ride.arrivals.filter(arrival => arrival.is_intact_in(ride.trace))
+  var used = List<Fact>()
+  for index, arrival in intact {
+    if is_news(intact, index) { used.push(arrival.fact) }
+  }
+
+  clock.set(edit rows, used[used.size - 1].clock_ms())
+  for row in rows {
+    expect row.point.time.is_uncertain
+      or used.any(
+        fact => fact.sequence == row.point.sequence and fact.clock_ms() == row.point.time.ms
+      )
+  }
 }
 
 // Each time builds on the one before, so a slip in any would show in the last.

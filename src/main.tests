@@ -684,3 +684,41 @@ test "a period may end at the first row" with scenarios {
   args = "--ends-at 10:00:04 --to 9:59:54.800"
   expect_outcome(args, trace_of(one_train), CommandResult { stdout })
 }
+
+test "a clock time that's counted back across a restart is uncertain" with scenarios {
+  stdout = """
+    # occupied   . clear   ? unknown   ~ uncertain time
+    Each row holds until the next. The last intact record is set to 14:00:06.662.
+
+             time  record  5
+    ~14:00:00.000      20  ?  snapshot
+    ~14:00:02.038      22  ?  the controller restarted, so later times are uncertain
+
+             time  record  5
+    ~14:00:02.314       1  .  snapshot
+    ~14:00:03.337       2  #  block 5 occupied
+    ~14:00:06.662       5  #  last intact record
+
+    """
+  stderr = "ridetrace: the trace has gaps or damage, which the timeline marks\n"
+  args = "--ends-at 14:00:06.662 --blocks 5"
+  expect_outcome(args, trace_of(enlarged), CommandResult { exit_code: 1, stdout, stderr })
+}
+
+test "time lost after the period brings a warning, and leaves lengths exact" with scenarios {
+  stdout = """
+    The last intact record is set to 14:00:06.662. ~ marks an uncertain time or length.
+    All times are uncertain, so this may not be the period you asked for.
+
+    block           from             to  state          length
+        2  ~14:00:00.000  ~14:00:01.025  clear     0:00:01.025 or more
+
+    """
+  args = "--ends-at 14:00:06.662 --stretches --blocks 2 --to 14:00:01"
+  expect_outcome(args, trace_of(enlarged), faulty(stdout))
+}
+
+test "the first row's time keeps its mark in a refusal" with scenarios {
+  words = "--to is before the first row, which is at ~14:00:00.000\n"
+  expect_refusal("--ends-at 14:00:06.662 --to 13:59:00", enlarged, words)
+}

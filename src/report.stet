@@ -10,18 +10,15 @@ pub type View = timeline | stretches
 data Widths { time: Int, sequence: Int }
 data StretchWidths { from: Int, to: Int, length: Int }
 
-// Lengths are differences of times, and the warning about a period gives a certain time.
-pub spec fn is_printable(rows: [Row], focus: Focus) -> Bool {
-  (every row in rows { row.point.time.ms >= 0 })
-    and if focus.period.is_given() {
-      any row in rows { not row.point.time.is_uncertain }
-    }
+// Lengths are differences of times.
+pub spec fn is_printable(rows: [Row]) -> Bool {
+  every row in rows { row.point.time.ms >= 0 }
 }
 
 // Takes the whole timeline, and writes the part that's in focus. If its clock was set, `ends_at` is
 // the time that it was set to.
 pub fn write<E>(rows: [Row], focus: Focus, view: View, ends_at: Int?, add: fn([u8]) fails E) {
-  proved require is_printable(rows, focus)
+  proved require is_printable(rows)
 
   add(legend(view, ends_at))
   match view {
@@ -48,7 +45,7 @@ fn legend(view: View, ends_at: Int?) -> Text {
 
 // Time runs down the page, and each block has a column.
 fn write_timeline<E>(rows: [Row], focus: Focus, add: fn([u8]) fails E) {
-  proved require is_printable(rows, focus)
+  proved require is_printable(rows)
 
   (start, end) = focus.window(rows)
   window = rows[start..end]
@@ -69,12 +66,9 @@ fn write_timeline<E>(rows: [Row], focus: Focus, add: fn([u8]) fails E) {
 }
 
 fn period_warning(rows: [Row]) -> Text {
-  proved require any row in rows { not row.point.time.is_uncertain }
-
   last_certain = rows.last_where(row => not row.point.time.is_uncertain)
-    else panic("a timeline's first time is certain")
-  time = time_text(last_certain.point.time)
-  "Times after {time} are uncertain, so this may not be the period you asked for.\n"
+  times = last_certain.map(row => "Times after {time_text(row.point.time)}") else "All times"
+  "{times} are uncertain, so this may not be the period you asked for.\n"
 }
 
 fn widths_for(rows: [Row], focus: Focus) -> Widths {
@@ -145,7 +139,7 @@ fn symbol(row: Row, block: Block) -> Str {
 // The stretches are worked out twice, to fit the columns and to print them. All of them at once
 // could take many times the memory of the rows.
 fn write_stretches<E>(rows: [Row], focus: Focus, add: fn([u8]) fails E) {
-  proved require is_printable(rows, focus)
+  proved require is_printable(rows)
 
   var widths = StretchWidths { from: "from".size, to: "to".size, length: "length".size }
   var has_uncertain_time = false
@@ -162,7 +156,7 @@ fn write_stretches<E>(rows: [Row], focus: Focus, add: fn([u8]) fails E) {
 }
 
 fn for_each_stretch<E>(rows: [Row], focus: Focus, visit: fn(Block, Stretch) fails E) {
-  proved require is_printable(rows, focus)
+  proved require is_printable(rows)
 
   for block in focus.blocks_shown(most_blocks(rows)) {
     for span in stretches.spans_of(rows, block, focus.period) {
