@@ -1,14 +1,15 @@
 // Picks rows and works out stretches from the whole timeline's text, as a technician would by hand,
 // and compares that with what the options print. The rides are generated, with every kind of fault.
+import ./clock
 import ./focus { Focus, Period }
 import ./investigation { Step, trace_after }
 import ./report { View }
 import ./timeline { Row }
 import ./track { Block, BlockCount, all_blocks }
 
-fn printed(rows: [Row], focus: Focus, view: View) -> List<Text> {
+fn printed(rows: [Row], focus: Focus, view: View, ends_at: Int? = none) -> List<Text> {
   var output = List<u8>()
-  report.write(rows, focus, view, none, piece => output.extend(piece))
+  report.write(rows, focus, view, ends_at, piece => output.extend(piece))
   output.utf8_lossy().lines().map(line => "{line}")
 }
 
@@ -35,6 +36,15 @@ fn ms_in(time: Str) -> Int {
 fn Line.mark(self, block: Int) -> Str { @marks.slice(block - 1, block) else "?" }
 fn Line.changes(self, block: Int) -> Bool { @words.starts_with("block {block} ") }
 
+fn moved_by_hand(whole: [Line], ends_at: Int) -> List<Line> {
+  end = whole.first_where(line => line.words == "last intact record") else panic("it's printed")
+  is_uncertain = whole.any(line => line.words.ends_with("later times are uncertain"))
+  whole.map(line => {
+    ms = ends_at - (ms_in(end.time) - ms_in(line.time))
+    Line { ..line, time: report.time_text(timeline.Time { ms, is_uncertain }) }
+  })
+}
+
 fn is_before(time: Str, period: Period) -> Bool { ms_in(time) < (period.from else 0) }
 fn is_after(time: Str, period: Period) -> Bool { ms_in(time) > (period.to else Int.max_value()) }
 
@@ -42,6 +52,10 @@ fn widest(texts: [Text]) -> Int { texts.map(text => text.size).max() else 0 }
 
 fn warning(whole: [Line], period: Period, times: [Text]) -> List<Text> {
   if period == Period {} or not times.any(time => time.starts_with("~")) { return [] }
+  if whole[0].time.starts_with("~") {
+    return ["All times are uncertain, so this may not be the period you asked for."]
+  }
+
   last = whole[whole.count(line => not line.time.starts_with("~")) - 1].time
   ["Times after {last} are uncertain, so this may not be the period you asked for."]
 }
@@ -149,9 +163,15 @@ test "both views are what the whole timeline gives by hand" (
   picks: List<u8>,
   from: Near?,
   to: Near?,
+  clock_start: u32?,
 ) {
-  rows = timeline.rows_of(trace_after(steps, block_count)) else return
-  whole = printed(rows, Focus {}, :timeline)[2..].filter_map(line => read_line(line))
+  var rows = timeline.rows_of(trace_after(steps, block_count)) else return
+  var whole = printed(rows, Focus {}, :timeline)[2..].filter_map(line => read_line(line))
+  ends_at = clock_start.map(start => start + rows[rows.size - 1].point.time.ms)
+  if ends_at is some(ms) {
+    clock.set(edit rows, ms)
+    whole = moved_by_hand(whole, ms)
+  }
 
   most = widest(whole.map(line => "{line.marks}"))
   listed = all_blocks.filter(block => picks.any(pick => Int(pick) % most + 1 == block))
@@ -167,8 +187,13 @@ test "both views are what the whole timeline gives by hand" (
   var focuses: List<Focus> = [Focus { period }]
   if not listed.is_empty() { focuses.push(Focus { blocks: listed, period }) }
   for wanted in focuses {
+    if is_after(whole[0].time, period) {
+      expect ends_at is not none and wanted.refusal(rows) is some(:ends_too_early(_))
+      continue
+    }
+
     expect wanted.refusal(rows) is none
-    expect printed(rows, wanted, :timeline)[2..] == timeline_by_hand(whole, wanted)
-    expect printed(rows, wanted, :stretches)[1..] == stretches_by_hand(whole, wanted)
+    expect printed(rows, wanted, :timeline, ends_at)[2..] == timeline_by_hand(whole, wanted)
+    expect printed(rows, wanted, :stretches, ends_at)[1..] == stretches_by_hand(whole, wanted)
   }
 }

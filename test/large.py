@@ -45,6 +45,13 @@ assert run(month, "--stretches", "--blocks", "1", "--from", "719:59:58").stdout.
     b"    1  719:59:59.000  719:59:59.000  clear     0:00:00.000 or more",
 ]
 
+# With the latest clock that can be given, only its times change.
+moved = run(month, "--ends-at", "999999999:59:59.999")
+assert moved.returncode == 0, moved.stderr
+rows = moved.stdout.splitlines()[4:]
+assert rows[0].startswith(b"999999280:00:00.999 ") and rows[-1].startswith(b"999999999:59:59.999 ")
+assert [row[19:] for row in rows] == [row[13:] for row in result.stdout.splitlines()[4:]]
+
 # The same month twice over has the same rows, and one more.
 again = run(month + month)
 assert again.returncode == 1, again.stderr
