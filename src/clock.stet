@@ -1,13 +1,37 @@
 // Moves a timeline's times to the clock, given the time at which it ends.
-import ./timeline { Row }
+import ./timeline { Row, Time }
 
 // The first row would come before 0:00:00.000.
 pub data TooEarly { earliest_ms: Int }
+
+// Whether `rows` are the rows `unset` with the clock set to end at that time, if one is given.
+pub spec fn are_set(rows: [Row], unset: [Row], ends_at: Int?) -> Bool {
+  ms = ends_at else return rows == unset
+  rows.size == unset.size and every i in 0..rows.size {
+    is_moved(rows[i], unset[i], unset[unset.size - 1].point.time, ms)
+  }
+}
+
+pub spec fn is_moved(row: Row, unset: Row, end: Time, ends_at: Int) -> Bool {
+  ends_at - row.point.time.ms == end.ms - unset.point.time.ms
+    and row.point.time.is_uncertain == (unset.point.time.is_uncertain or end.is_uncertain)
+    and row.point.sequence == unset.point.sequence
+    and row.point.block_count == unset.point.block_count
+    and row.occupancy == unset.occupancy
+    and row.cause == unset.cause
+}
 
 // Takes the whole timeline. Any rows below `last intact record` share its time, so the last has it.
 pub fn set(edit rows: List<Row>, ends_at: Int) {
   proved require rows.size > 0
   proved require every row in rows { 0 <= row.point.time.ms <= rows[rows.size - 1].point.time.ms }
+
+  spec length = (old rows)[(old rows).size - 1].point.time.ms
+  claim if ends_at < length {
+    fails TooEarly { earliest_ms: length }
+  } else {
+    succeeds and are_set(rows, old rows, ends_at)
+  }
 
   end = rows[rows.size - 1].point.time
   if ends_at < end.ms { fail TooEarly { earliest_ms: end.ms } }

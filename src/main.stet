@@ -86,10 +86,12 @@ fn faults_text(are_all_shown: Bool) -> LogLine {
 fn read_trace(file: cli.FileOrDash?) -> List<u8> { io.reader_or_stdin(file?.path()).read_all() }
 
 fn main() -> u8 {
-  // The timeline is of the bytes that were read, and its rows are the ones that are printed.
+  // The timeline is of the bytes that were read, and its rows are the ones that are printed, with
+  // the clock set as the options asked.
   claim before timeline.rows_of(trace) { last read_trace(_) returned read and read == trace }
-  claim before report.write(rows, _, _, _, _) {
-    last timeline.rows_of(_) returned found and found == rows
+  claim before report.write(rows, _, _, end, _) {
+    (last Options.end_time(_) returned asked and asked == end)
+      and (last timeline.rows_of(_) returned some(found) and clock.are_set(rows, found, end))
   }
 
   // What's printed is what the options picked, and never something that was refused.
@@ -108,7 +110,7 @@ fn main() -> u8 {
   claim every timeline.rows_of(_) returned found {
     match found {
       none => result == 2
-      some(rows) => if Focus.refusal returned some(_) {
+      some(rows) => if clock.set failed or Focus.refusal returned some(_) {
         result == 2
       } else if io.with_stdout returned _ {
         result == if any row in rows { row.cause is :fault(_) } { 1 } else { 0 }
@@ -127,6 +129,7 @@ fn main() -> u8 {
 
   proof rules.time_starts_at_zero(trace, rows)
   if ends_at is some(ms) {
+    proof rules.time_ends_at_the_last_record(trace, rows)
     clock.set(edit rows, ms) catch e { return io.report(2, "ridetrace: {too_early_text(e)}") }
   }
 

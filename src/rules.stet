@@ -69,6 +69,25 @@ pub proof fn time_never_goes_back(trace: [u8], rows: [Row], above: Int, below: I
   if above < below { time_never_goes_back(trace, rows, above, below - 1) }
 }
 
+// So the last row's time can stand for that of `last intact record`.
+pub proof fn time_ends_at_the_last_record(trace: [u8], rows: [Row]) {
+  require are_rows_of(rows, trace), rows.size > 0
+
+  spec end = rows[rows.size - 1].point.time
+  claim any row in rows { row.cause is :last_record }
+  claim every row in rows {
+    if row.cause is :last_record { row.point.time == end }
+  }
+
+  claim every i in 0..rows.size { rows[i].point.time.ms <= end.ms } by {
+    time_never_goes_back(trace, rows, i, rows.size - 1)
+  }
+
+  used = used_in(trace)
+  no_earlier_line_is_the_last(used, used.size - 1)
+  prove rows[model.lines_to(used, used.size - 1).size].cause is :last_record
+}
+
 // So dropping one hides nothing about the other blocks, or about how many there are.
 pub proof fn a_change_row_changes_one_block(trace: [u8], rows: [Row], i: Int) {
   require are_rows_of(rows, trace), 0 <= i < rows.size
@@ -230,6 +249,15 @@ proof fn change_lines_follow_on(records: [Used], last: Int, i: Int) {
     lines_are_in_order(records, base_of(records, last))
     change_lines_follow_on(records, base_of(records, last), i)
   }
+}
+
+proof fn no_earlier_line_is_the_last(records: [Used], last: Int) {
+  require 0 <= last < records.size
+  decreases last
+
+  claim every line in model.lines_to(records, last) { line.cause is not :last_record }
+
+  if last > 0 { no_earlier_line_is_the_last(records, base_of(records, last)) }
 }
 
 proof fn faults_stay(records: [Used], last: Int) {
