@@ -1,4 +1,6 @@
-// Which rows a period and a list of blocks pick, and rule 10, for any file. Only proofs are here.
+// Which rows a period and a list of blocks pick, and rule 10, for any file, whether or not its
+// clock is set. Only proofs are here.
+import ./clock
 import ./focus { Focus, Period }
 import ./rules
 import ./timeline { Row }
@@ -31,8 +33,16 @@ pub spec fn runs_forward(period: Period) -> Bool {
 }
 
 // Of the rows that the list leaves: those in the period, the last before it and the first after it.
-pub proof fn just_the_period_is_picked(trace: [u8], rows: [Row], focus: Focus, i: Int) {
-  require rules.are_rows_of(rows, trace), runs_forward(focus.period), 0 <= i < rows.size
+pub proof fn just_the_period_is_picked(
+  trace: [u8],
+  unset: [Row],
+  rows: [Row],
+  ends_at: Int?,
+  focus: Focus,
+  i: Int,
+) {
+  require rules.are_rows_of(unset, trace), clock.are_set(rows, unset, ends_at)
+  require runs_forward(focus.period), 0 <= i < rows.size
 
   spec is_too_early = is_early(rows[i], focus.period) and any later in i + 1..rows.size {
     is_left(rows[later], focus) and is_early(rows[later], focus.period)
@@ -46,14 +56,34 @@ pub proof fn just_the_period_is_picked(trace: [u8], rows: [Row], focus: Focus, i
     == (is_left(rows[i], focus) and not is_too_early and not is_too_late)
 
   prove every earlier in 0..i { rows[earlier].point.time.ms <= rows[i].point.time.ms } by {
-    rules.time_never_goes_back(trace, rows, earlier, i)
+    shown_time_never_goes_back(trace, unset, rows, ends_at, earlier, i)
+  }
+
+  prove every later in i + 1..rows.size { rows[i].point.time.ms <= rows[later].point.time.ms } by {
+    shown_time_never_goes_back(trace, unset, rows, ends_at, i, later)
+  }
+
+  end = focus.window(rows).1
+  prove every later in end..rows.size {
+    rows[end - 1].point.time.ms <= rows[later].point.time.ms
+  } by {
+    shown_time_never_goes_back(trace, unset, rows, ends_at, end - 1, later)
   }
 }
 
 // Rule 10: takes any row of the whole timeline that holds at some instant of the period. The
 // nearest picked row at or above it says the same of each listed block.
-pub proof fn picking_hides_nothing(trace: [u8], rows: [Row], focus: Focus, i: Int, block: Block) {
-  require rules.are_rows_of(rows, trace), runs_forward(focus.period), 0 <= i < rows.size
+pub proof fn picking_hides_nothing(
+  trace: [u8],
+  unset: [Row],
+  rows: [Row],
+  ends_at: Int?,
+  focus: Focus,
+  i: Int,
+  block: Block,
+) {
+  require rules.are_rows_of(unset, trace), clock.are_set(rows, unset, ends_at)
+  require runs_forward(focus.period), 0 <= i < rows.size
   require is_listed(focus, block), not is_late(rows[i], focus.period)
   require if i + 1 < rows.size { not is_early(rows[i + 1], focus.period) }
 
@@ -62,8 +92,8 @@ pub proof fn picking_hides_nothing(trace: [u8], rows: [Row], focus: Focus, i: In
   claim every between in shown + 1..i + 1 { not is_picked(rows, focus, between) }
   claim rows[shown].state(block) == rows[i].state(block)
 
-  dropped_rows_say_nothing_new(trace, rows, focus, i, block)
-  rules.time_never_goes_back(trace, rows, shown, i)
+  dropped_rows_say_nothing_new(trace, unset, rows, ends_at, focus, i, block)
+  shown_time_never_goes_back(trace, unset, rows, ends_at, shown, i)
   prove every later in i + 1..rows.size { not is_early(rows[later], focus.period) }
 }
 
@@ -79,19 +109,38 @@ pub spec fn last_left(rows: [Row], focus: Focus, i: Int) -> Int {
 
 proof fn dropped_rows_say_nothing_new(
   trace: [u8],
+  unset: [Row],
   rows: [Row],
+  ends_at: Int?,
   focus: Focus,
   i: Int,
   block: Block,
 ) {
-  require rules.are_rows_of(rows, trace), 0 <= i < rows.size, is_listed(focus, block)
+  require rules.are_rows_of(unset, trace), clock.are_set(rows, unset, ends_at)
+  require 0 <= i < rows.size, is_listed(focus, block)
   decreases i
 
   spec shown = rows[last_left(rows, focus, i)]
   claim is_left(shown, focus) and shown.state(block) == rows[i].state(block)
 
-  rules.a_change_row_changes_one_block(trace, rows, i)
+  rules.a_change_row_changes_one_block(trace, unset, i)
   if i > 0 {
-    dropped_rows_say_nothing_new(trace, rows, focus, i - 1, block)
+    dropped_rows_say_nothing_new(trace, unset, rows, ends_at, focus, i - 1, block)
   }
+}
+
+proof fn shown_time_never_goes_back(
+  trace: [u8],
+  unset: [Row],
+  rows: [Row],
+  ends_at: Int?,
+  above: Int,
+  below: Int,
+) {
+  require rules.are_rows_of(unset, trace), clock.are_set(rows, unset, ends_at)
+  require 0 <= above <= below < rows.size
+
+  claim rows[above].point.time.ms <= rows[below].point.time.ms
+
+  rules.time_never_goes_back(trace, unset, above, below)
 }
