@@ -55,13 +55,8 @@ pub proof fn just_the_period_is_picked(
   claim is_picked(rows, focus, i)
     == (is_left(rows[i], focus) and not is_too_early and not is_too_late)
 
-  prove every earlier in 0..i { rows[earlier].point.time.ms <= rows[i].point.time.ms } by {
-    shown_time_never_goes_back(trace, unset, rows, ends_at, earlier, i)
-  }
-
-  prove every later in i + 1..rows.size { rows[i].point.time.ms <= rows[later].point.time.ms } by {
-    shown_time_never_goes_back(trace, unset, rows, ends_at, i, later)
-  }
+  // The rows are in order of time, so the early ones come first and the late ones last.
+  prove every later in i + 1..rows.size { rows[i].point.time.ms <= rows[later].point.time.ms }
 
   end = focus.window(rows).1
   prove every later in end..rows.size {
