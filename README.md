@@ -57,6 +57,24 @@ Four options work in any combination.
 - A length only gets a `~` if time was lost within that stretch. So it can be exact between two uncertain times.
 - The period is compared with the printed times, `~` or not. If one that's printed has a `~`, a line under the legend warns that this may not be the period you asked for.
 
+## Clock times
+`--ends-at TIME` gives the clock time of the `last intact record` row, and moves every time by the same amount, in the timeline and in `--stretches`. `--from` and `--to` are then clock times too.
+
+`out/ridetrace --ends-at 14:22:40 --from 14:22:00 --to 14:22:10 samples/whole.trace` prints:
+
+    # occupied   . clear   ? unknown   ~ uncertain time
+    Each row holds until the next. The last intact record is set to 14:22:40.000.
+
+            time  record  1 2 3 4 5 6
+    14:21:53.410    1036  . # . # . .  block 3 clear
+    14:22:08.220    1045  . # . # # .  block 5 occupied
+    14:22:09.060    1046  . # . . # .  block 4 clear
+    14:22:10.350    1048  . # # . # .  block 3 occupied
+
+- **The program can't check the TIME that it's given.** If that's wrong, every time is wrong by as much, with no mark. If the trace's end is cut off or damaged, its last intact record may be from well before you took it.
+- Hours don't wrap at 24. For a trace that ran past midnight, give ten past one as `25:10:00`.
+- If any time has a `~` without `--ends-at`, they all have one with it, since the earlier ones are counted back across the lost time. After a restart or a long gap, the rows above it may really be earlier than they say. Lengths keep their own marks.
+
 ## Exit codes, samples and size
 Codes 0 and 1 judge the whole trace, whatever part of it is printed.
 
@@ -64,7 +82,7 @@ Codes 0 and 1 judge the whole trace, whatever part of it is printed.
 |-|-|
 | 0 | The timeline or its stretches were printed, and no fault was found. |
 | 1 | They were printed, and the trace has a fault: a gap, damage, a stale record, a cut, a restart, or a record that doesn't fit the ones before it. |
-| 2 | Nothing was printed: a wrong option, a block that no row has, `--from` after the last row, an unreadable file, or no intact record. |
+| 2 | Nothing was printed: a wrong option, a block that no row has, an `--ends-at` that would put the first row before 0:00:00.000, `--from` after the last row, `--to` before the first, an unreadable file, or no intact record. |
 | 3 | The output couldn't be written. |
 | 141 | Its reader stopped early, as with `\| head`. |
 
@@ -81,7 +99,7 @@ The whole trace is held in memory. A month of one record a second (62 MB) takes 
 - The timeline and its lengths rely on the controller's promises in FORMAT.md. If it stalls for a whole rollover, nothing shows that: a stall of 66 seconds reads as 0.464, with no `~`. If it uses a boot number twice, the two starts are taken for one, so an unmarked time could be wrong, or the second's records left out as stale.
 
 ## What's proved
-The proofs follow a trace from its bytes to its rows. A row is a time, a record's number, the blocks and a cause, before they're laid out as text. The names in brackets are files in src/.
+The proofs follow a trace from its bytes to its rows. A row is a time, a record's number, the blocks and a cause, before they're laid out as text. Its time is as without `--ends-at`, unless that's named. The names in brackets are files in src/.
 
 **For any file at all:**
 - A record is read just when it follows FORMAT.md, and its fields are read as written. One with any one byte changed is refused. (record)
@@ -91,9 +109,10 @@ The proofs follow a trace from its bytes to its rows. A row is a time, a record'
 - Between one record that's used and the next, the blocks are shown just when a snapshot and an unbroken run of changes give them, the next record follows directly, and no contradiction reaches back that far. Any unreadable bytes, stale record or missing record there make all unknown. (rules)
 - Time never goes back, and an uncertain time is never followed by a certain one. A restart, an overdue record and a new number of blocks each make it uncertain. After a restart, it goes on by the new counter. (timeline, continuity)
 - A file that's cut off has the whole file's rows, down to the last snapshot or change row whose record ends before the cut. (cuts)
-- Given valid options that don't ask for help, it only exits with 0 or 1 after it has passed all the rows to the printer, with the period and blocks that it read, and that has finished. The code is then 0 if the trace has no fault, and 1 if it has any. NOTES.md says what counts as one. (main, rules)
-- A well-formed period and list are refused just when no row has some listed block, or the period starts after the last row. The exit code is then 2. (focus, main)
-- Of the rows that `--blocks` leaves, those picked are just the ones in the period, the last before it and the first after it. For each row of the whole timeline that holds at some instant of the period, the nearest picked row at or above it says the same of every listed block. (picking)
+- Given valid options that don't ask for help, it only exits with 0 or 1 after it has passed all the rows to the printer, with the period, blocks and clock that it read, and that has finished. The code is then 0 if the trace has no fault, and 1 if it has any. NOTES.md says what counts as one. (main, rules)
+- A well-formed period and list are refused just when no row has some listed block, or the period starts after the last row or ends before the first. A well-formed `--ends-at` is refused just when the first row would come before zero. The exit code is then 2. (focus, clock, main)
+- `--ends-at` gives the `last intact record` row that time. It keeps the rows' order, the difference between any two rows' times, all else in a row but its `~`, and each stretch's state, length and `or more`. Without it, the rows reach the printer unchanged. (clock, moving, main)
+- Of the rows that `--blocks` leaves, those picked are just the ones in the period, the last before it and the first after it. For each row of the whole timeline that holds at some instant of the period, the nearest picked row at or above it says the same of every listed block. Both hold with `--ends-at` too. (picking)
 - The stretches found for a block are just its longest runs of one state that touch the period, each once and in order. (stretches)
 - In the text made for a row's blocks, each block's column has that block's `#`, `.` or `?`, and it's `?` if the row lacks the block. (report)
 - Working out the rows always ends, and no input makes this program's own code overflow or read out of range. The one exception is checked at run time: it stops if a trace covers 292 million years.
@@ -101,15 +120,15 @@ The proofs follow a trace from its bytes to its rows. A row is a time, a record'
 **For a controller that keeps FORMAT.md's promises,** however its records are lost, repeated or reordered, and whatever bytes come between them:
 - A block that's shown as occupied or clear really was so, from that row's record until the next row's. (truth)
 - Within a boot, no row shows an earlier moment than a row above it, and no row comes from a second copy of a record. A record is left out as stale just when one at least as new, from its boot, came before it in the file. (truth)
-- A time with no `~` is the true time since the first intact record. (truth)
+- A time with no `~` is the true time since the first intact record. With `--ends-at`, it's the true clock time, if the TIME given is. (truth, moving)
 - From one record to a later one with the same boot and number of blocks, a gap is always noticed, and makes the time uncertain exactly when it could hide a rollover. (continuity)
 - Through an occupied or clear stretch, the block really was so, and its length is the true time from its start to its end, even if those times have a `~`. Without `or more`, the block wasn't so just before it or just after. (lengths)
 
 These five assume that the controller wrote at most 2³¹ records, and that damage hasn't made up a record that it never wrote. Damage to several bytes can pass the checksum, about once in four billion times.
 
 ## What's only tested
-- The rest of the printed text: that each row is printed once and under the right heading, the digits of its time and its record's number, and the words for its cause. Generated rows, and each block of every size of ride, are printed and read back.
-- That just the picked rows and the stretches found are printed, for the right blocks, and the stretches' text. So too the warning about a period, an unknown stretch's length and its `~`, and that `or more` is left off where it should be. On generated rides, both views are compared with what the whole timeline's text gives by hand.
+- The rest of the printed text: the legends, that each row is printed once and under the right heading, the digits of its time and its record's number, and the words for its cause. Generated rows, and each block of every size of ride, are printed and read back.
+- That just the picked rows and the stretches found are printed, for the right blocks, and the stretches' text. So too the warning about a period, an unknown stretch's length and its `~`, and that `or more` is left off where it should be. On generated rides, both views are compared with what the whole timeline's text gives by hand, with and without a clock.
 - That the command reads all of the file or standard input, and its options and messages.
 - Speed, on a month of records. Memory is only measured by hand.
 

@@ -7,7 +7,7 @@ import ./selection { Used }
 import ./sieve { Sieve }
 import ./track { Block, BlockCount, Occupancy, State }
 
-// Measured from the first intact record.
+// Measured from the first intact record, unless the clock has since been set.
 pub data Time { ms: Int, is_uncertain: Bool }
 
 // Where one record stands in the timeline.

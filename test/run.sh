@@ -38,6 +38,10 @@ expect_exit 0 "$PROGRAM" < older
 expect_exit 1 "$PROGRAM" --stretches --blocks 2 --from 0:00:20 --to 0:00:45 "$samples/missing.trace"
 grep -A 6 '^    Times count from' "$samples/../README.md" | cut -c 5- | diff - out
 
+# So is its example of clock times.
+expect_exit 0 "$PROGRAM" --ends-at 14:22:40 --from 14:22:00 --to 14:22:10 "$samples/whole.trace"
+grep -B 1 -A 6 'is set to 14:22:40.000' "$samples/../README.md" | cut -c 5- | diff - out
+
 cat "$samples/whole.trace" | "$PROGRAM" > out
 diff "$samples/whole.txt" out
 
