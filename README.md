@@ -99,37 +99,46 @@ The whole trace is held in memory. A month of one record a second (62 MB) takes 
 - The timeline and its lengths rely on the controller's promises in FORMAT.md. If it stalls for a whole rollover, nothing shows that: a stall of 66 seconds reads as 0.464, with no `~`. If it uses a boot number twice, the two starts are taken for one, so an unmarked time could be wrong, or the second's records left out as stale.
 
 ## What's proved
-The proofs follow a trace from its bytes to its rows. A row is a time, a record's number, the blocks and a cause, before they're laid out as text. Its time is as without `--ends-at`, unless that's named. The names in brackets are files in src/.
+The proofs follow a trace from its bytes to its rows, before those are laid out as text. A row is a time, a record's number, the blocks and a cause. Reading the options and printing the rows are only tested, as the next section says. Times here are those without `--ends-at`, unless it's named. The names in brackets are files in src/.
 
-**For any file at all:**
-- A record is read just when it follows FORMAT.md, and its fields are read as written. One with any one byte changed is refused. (record)
-- An undamaged file, whole or cut off, gives just the records that were written to it, whatever they hold. (scan)
-- Every intact record is used, in the file's order, whatever lies between, unless it's stale or overlaps the one before by more than three bytes. The rows run from the first record used to the last, and are exactly those that a plain model calls for, uncertain times included. (scan, sieve, selection, timeline, model)
-- No row is dated from a stale record, and the rows' counts add up to the number of stale records. Two files whose records differ only by a stale one use the same records, and give them the same times and marks. (rules, stale)
-- Between one record that's used and the next, the blocks are shown just when a snapshot and an unbroken run of changes give them, the next record follows directly, and no contradiction reaches back that far. Any unreadable bytes, stale record or missing record there make all unknown. (rules)
+### For any file at all
+**Records**
+- A record is read if it follows FORMAT.md, and not otherwise. Its fields are read as written, and one with any one byte changed is refused. (record)
+- An undamaged file, whole or cut off, gives exactly the whole records that were written to it, whatever they hold. (scan)
+- Every intact record is used, in the file's order, whatever lies between, unless it's stale or overlaps the one before by more than three bytes. (scan, sieve, selection)
+- Every stale record is counted in a row. It gives no row its time, and changes no other record's time or `~`. (rules, stale)
+
+**Rows**
+- The rows run from the first record used to the last. They match a second, simpler statement of the rules. (timeline, model)
+- Unreadable bytes, a stale record or a missing record make every block unknown, from the last record used until the next snapshot. The blocks are shown wherever a snapshot and an unbroken run of records give them, unless a contradiction reaches back that far, and nowhere else. (rules)
 - Time never goes back, and an uncertain time is never followed by a certain one. A restart, an overdue record and a new number of blocks each make it uncertain. After a restart, it goes on by the new counter. (timeline, continuity)
 - A file that's cut off has the whole file's rows, down to the last snapshot or change row whose record ends before the cut. (cuts)
-- Given valid options that don't ask for help, it only exits with 0 or 1 after it has passed all the rows to the printer, with the period, blocks and clock that it read, and that has finished. The code is then 0 if the trace has no fault, and 1 if it has any. NOTES.md says what counts as one. (main, rules)
-- A well-formed period and list are refused just when no row has some listed block, or the period starts after the last row or ends before the first. A well-formed `--ends-at` is refused just when the first row would come before zero. The exit code is then 2. (focus, clock, main)
-- `--ends-at` gives the `last intact record` row that time. It keeps the rows' order, the difference between any two rows' times, all else in a row but its `~`, and each stretch's state, length and `or more`. Without it, the rows reach the printer unchanged. (clock, moving, main)
-- Of the rows that `--blocks` leaves, those picked are just the ones in the period, the last before it and the first after it. For each row of the whole timeline that holds at some instant of the period, the nearest picked row at or above it says the same of every listed block. Both hold with `--ends-at` too. (picking)
-- The stretches found for a block are just its longest runs of one state that touch the period, each once and in order. (stretches)
 - In the text made for a row's blocks, each block's column has that block's `#`, `.` or `?`, and it's `?` if the row lacks the block. (report)
-- Working out the rows always ends, and no input makes this program's own code overflow or read out of range. The one exception is checked at run time: it stops if a trace covers 292 million years.
 
-**For a controller that keeps FORMAT.md's promises,** however its records are lost, repeated or reordered, and whatever bytes come between them:
+**Options**
+- `--ends-at` gives the `last intact record` row that time, and moves every row by the same amount. Only the times and their `~` change: the rows keep their order, and each stretch keeps its state, length and `or more`. Without it, no row is moved. (clock, moving, main)
+- Of the rows that `--blocks` leaves, a period picks those in it, the last before it and the first after it. Picking never changes or hides a listed block's state at any instant of the period. Both hold with `--ends-at` too. (picking)
+- A block's rows are divided into stretches wherever its state changes. Those that touch the period are picked, each once and in order. (stretches)
+- These are refused: a listed block that no row has, a period that starts after the last row or ends before the first, and an `--ends-at` that would put the first row before zero. (focus, clock, main)
+
+**Exit codes and crashes**
+- Given valid options that don't ask for help, exit code 0 or 1 means that printing finished. The code is 0 if no fault shows in the trace, and 1 if any does. NOTES.md says what counts as one. Whole records that are lost from the file's start or end don't show. (main, rules)
+- Working out the rows always ends, and no input makes this program's own code overflow or read out of range. The one exception is checked at run time: it stops if a trace covers 292 million years. It can still run out of memory.
+
+### For a controller that keeps FORMAT.md's promises
+These hold however its records are lost, repeated or reordered, and whatever bytes come between them. They assume that it wrote at most 2³¹ records, and that damage hasn't made up a record that it never wrote. Damage to several bytes can pass the checksum, about once in four billion times.
+
 - A block that's shown as occupied or clear really was so, from that row's record until the next row's. (truth)
-- Within a boot, no row shows an earlier moment than a row above it, and no row comes from a second copy of a record. A record is left out as stale just when one at least as new, from its boot, came before it in the file. (truth)
-- A time with no `~` is the true time since the first intact record. With `--ends-at`, it's the true clock time, if the TIME given is. (truth, moving)
-- From one record to a later one with the same boot and number of blocks, a gap is always noticed, and makes the time uncertain exactly when it could hide a rollover. (continuity)
-- Through an occupied or clear stretch, the block really was so, and its length is the true time from its start to its end, even if those times have a `~`. Without `or more`, the block wasn't so just before it or just after. (lengths)
-
-These five assume that the controller wrote at most 2³¹ records, and that damage hasn't made up a record that it never wrote. Damage to several bytes can pass the checksum, about once in four billion times.
+- Within a boot, no row shows an earlier moment than a row above it, and no row comes from a second copy of a record. A record is left out as stale exactly when one at least as new, from its boot, came before it in the file. (truth)
+- A row's time with no `~` is the true time since the first intact record. With `--ends-at`, it's the true clock time, if TIME is when the record in the `last intact record` row was written. (truth, moving)
+- Between two records with the same boot and number of blocks, a gap is always noticed, and makes the time uncertain exactly when it could hide a rollover. (continuity)
+- Through an occupied or clear stretch, the block really was so, and its length is true, even if its times have a `~`. Without `or more`, the block wasn't so just before it or just after. (lengths)
 
 ## What's only tested
-- The rest of the printed text: the legends, that each row is printed once and under the right heading, the digits of its time and its record's number, and the words for its cause. Generated rows, and each block of every size of ride, are printed and read back.
-- That just the picked rows and the stretches found are printed, for the right blocks, and the stretches' text. So too the warning about a period, an unknown stretch's length and its `~`, and that `or more` is left off where it should be. On generated rides, both views are compared with what the whole timeline's text gives by hand, with and without a clock.
-- That the command reads all of the file or standard input, and its options and messages.
+- That the command reads all of the file or standard input, reads each option as it was typed, and refuses nothing that it should print. So are its messages.
+- The rest of the printed text: the legends, the warning about a period, the digits of each time and number, and the words for each cause. Generated rows, and each block of every size of ride, are printed and read back.
+- That each picked row or stretch is printed once, for the right blocks and under the right heading, and that no other is. On generated rides, both views are compared with what the whole timeline's text gives by hand, with and without a clock.
+- In `--stretches`, the `from` and `to` times and their `~`, and an unknown stretch's length and its `~`. It's also only tested that a stretch isn't called `unknown`, or given `or more`, without need.
 - Speed, on a month of records. Memory is only measured by hand.
 
 Generated rides also check the rows without the model. They have from 1 to 64 blocks and every kind of fault, are cut at random, and are compared with what really happened. The samples come from a separate writer.
