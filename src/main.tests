@@ -722,3 +722,57 @@ test "the first row's time keeps its mark in a refusal" with scenarios {
   words = "--to is before the first row, which is at ~14:00:00.000\n"
   expect_refusal("--ends-at 14:00:06.662 --to 13:59:00", enlarged, words)
 }
+
+// It lasts 8.694 seconds.
+const short_ride: List<Record> = ride[..2] + [
+  snapshot(22, 2817, 0b0011),
+  change(23, 3584, 1, :clear),
+  snapshot(24, 5144, 0b0010),
+  change(25, 6151, 3, :occupied),
+  change(26, 7190, 2, :clear),
+  snapshot(27, 8711, 0b0100),
+]
+
+// Its last three records, and their 3.567 seconds, are lost.
+fn with_blank_end() -> List<u8> { trace_of(short_ride[..5]) + List.filled(72, u8(0)) }
+
+const late_warning = "The trace's end is damaged or cut off, so all times may be too late."
+
+test "a damaged end brings a warning, even if its row is outside the period" with scenarios {
+  stdout = """
+    # occupied   . clear   ? unknown   ~ uncertain time
+    Each row holds until the next. The last intact record is set to 14:22:40.000.
+    {late_warning}
+
+            time  record  1 2 3 4
+    14:22:35.898      21  # # . .  block 2 occupied
+    14:22:38.440      23  . # . .  block 1 clear
+
+    """
+  args = "--ends-at 14:22:40 --from 14:22:36 --to 14:22:37"
+  expect_outcome(args, with_blank_end(), faulty(stdout))
+}
+
+test "a refusal that gives a clock time warns of a damaged end too" with scenarios {
+  stderr = """
+    ridetrace: --to is before the first row, which is at 14:22:34.873
+    {late_warning}
+
+    """
+  args = "--ends-at 14:22:40 --to 14:22:33"
+  expect_outcome(args, with_blank_end(), CommandResult { exit_code: 2, stderr })
+}
+
+test "a stale record alone doesn't damage the end" with scenarios {
+  stdout = """
+    The last intact record is set to 24:00:05.000. ~ marks an uncertain time or length.
+
+    block          from            to  state          length
+        3  23:59:56.306  24:00:02.440  clear     0:00:06.134 or more
+        3  24:00:02.440  24:00:05.000  occupied  0:00:02.560 or more
+        3  24:00:05.000  24:00:05.000  unknown   0:00:00.000
+
+    """
+  args = "--stretches --blocks 3 --ends-at 24:00:05 --from 0:00:05.001"
+  expect_outcome(args, trace_of(short_ride + [short_ride[2]]), faulty(stdout))
+}
