@@ -60,7 +60,19 @@ fn warning(whole: [Line], period: Period, times: [Text]) -> List<Text> {
   ["Times after {last} are uncertain, so this may not be the period you asked for."]
 }
 
-fn timeline_by_hand(whole: [Line], focus: Focus) -> List<Text> {
+fn Line.is_unreadable(self) -> Bool { @words.contains("unreadable byte") }
+
+fn ends_damaged(whole: [Line]) -> Bool {
+  end = whole.find_where(line => line.words == "last intact record") else panic("it's printed")
+  whole[end..].any(line => line.is_unreadable() or line.words.contains("cut off"))
+}
+
+fn clock_warnings(whole: [Line], ends_at: Int?) -> List<Text> {
+  if ends_at is none or not ends_damaged(whole) { return [] }
+  ["The trace's end is damaged or cut off, so all times may be too late."]
+}
+
+fn timeline_by_hand(whole: [Line], focus: Focus, ends_at: Int?) -> List<Text> {
   (period, listed) = (focus.period, focus.blocks else all_blocks)
   left = whole.filter(
     line => not line.words.starts_with("block ") or listed.any(block => line.changes(block))
@@ -71,7 +83,7 @@ fn timeline_by_hand(whole: [Line], focus: Focus) -> List<Text> {
 
   times = lines.map(line => "{line.time}")
   (time_width, record_width) = (widest(times), max(6, widest(lines.map(line => "{line.record}"))))
-  var output = warning(whole, period, times)
+  var output = warning(whole, period, times) + clock_warnings(whole, ends_at)
   for index, line in lines {
     blocks: List<Block> = focus.blocks else copy all_blocks[..line.marks.size]
     width = if blocks[blocks.size - 1] > 9 { 3 } else { 2 }
@@ -121,7 +133,7 @@ fn entries_for(whole: [Line], block: Block) -> List<Entry> {
   entries
 }
 
-fn stretches_by_hand(whole: [Line], focus: Focus) -> List<Text> {
+fn stretches_by_hand(whole: [Line], focus: Focus, ends_at: Int?) -> List<Text> {
   blocks = focus.blocks else all_blocks.filter(block => whole.any(line => line.marks.size >= block))
   listed = blocks
     .flat_map(block => entries_for(whole, block))
@@ -133,7 +145,7 @@ fn stretches_by_hand(whole: [Line], focus: Focus) -> List<Text> {
 
   (starts, ends) = (entries.map(entry => "{entry.from}"), entries.map(entry => "{entry.to}"))
   widths = (widest(starts), widest(ends), widest(entries.map(entry => "{entry.length}")))
-  var output = warning(whole, focus.period, starts + ends)
+  var output = warning(whole, focus.period, starts + ends) + clock_warnings(whole, ends_at)
   output.push("")
   for entry in entries {
     cells = [
@@ -193,7 +205,9 @@ test "both views are what the whole timeline gives by hand" (
     }
 
     expect wanted.refusal(rows) is none
-    expect printed(rows, wanted, :timeline, ends_at)[2..] == timeline_by_hand(whole, wanted)
-    expect printed(rows, wanted, :stretches, ends_at)[1..] == stretches_by_hand(whole, wanted)
+    expect printed(rows, wanted, :timeline, ends_at)[2..]
+      == timeline_by_hand(whole, wanted, ends_at)
+    expect printed(rows, wanted, :stretches, ends_at)[1..]
+      == stretches_by_hand(whole, wanted, ends_at)
   }
 }

@@ -776,3 +776,38 @@ test "a stale record alone doesn't damage the end" with scenarios {
   args = "--stretches --blocks 3 --ends-at 24:00:05 --from 0:00:05.001"
   expect_outcome(args, trace_of(short_ride + [short_ride[2]]), faulty(stdout))
 }
+
+// What a file has in place of a record that the controller wrote at the end of the ride.
+type Remains = blank | first_bytes(PartSize) | older_record
+type PartSize = Int where 1 <= it < 24
+
+// The seconds of a period's end. The trace is taken at 14:22:40, and lasts under ten.
+type Second = Int where 28 <= it <= 42
+
+test "a clock time is never given without a warning if the end was spoiled" (
+  ending: List<Remains>,
+  from: Second?,
+  to: Second?,
+  picks: (Bool, Bool),
+) with scenarios {
+  var trace = trace_of(short_ride)
+  for remains in ending {
+    match remains {
+      :blank => trace.grow_by(24, 0)
+      :first_bytes(size) => trace.extend(trace_of([snapshot(28, 9000, 0b0100)])[..size])
+      :older_record => trace.extend(trace_of([short_ride[2]]))
+    }
+  }
+
+  var args = "--ends-at 14:22:40"
+  if from is some(second) { args.add(" --from 14:22:{second}") }
+  if to is some(second) { args.add(" --to 14:22:{second}") }
+  if picks.0 { args.add(" --blocks 2") }
+  if picks.1 { args.add(" --stretches") }
+  is_spoiled = ending.any(remains => remains is not :older_record)
+  with_tool(() => {
+    outcome = run_command(args, input: trace)
+    said = outcome.stdout + outcome.stderr
+    expect said.count(late_warning) == if is_spoiled and said.contains("14:22:") { 1 } else { 0 }
+  })
+}
