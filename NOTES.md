@@ -16,6 +16,7 @@
 10. Picking a period or blocks never changes or hides what the whole timeline says of those blocks in that period.
 11. An occupied or clear stretch's length is how long the block really was so. With `or more`, it was at least that long.
 12. Setting the clock never changes the order of the rows, or the difference between any two rows' times.
+13. Clock times that are set by a damaged end are never printed without a warning, whatever is picked.
 
 ## Other rules
 - Blocks are unknown before the first snapshot. That isn't a fault.
@@ -39,5 +40,6 @@
 - If an option is given twice, the last one counts.
 - Malformed options are refused before the trace is read. Only one mistake is named. Among malformed options, and then among those that don't fit the trace, the order is `--ends-at`, `--blocks`, `--from`, `--to`.
 - A row's time keeps its `~` in a refusal. The legend's time and the earliest TIME that would do never have one, since they're values of `--ends-at`.
+- A refusal that gives a row's clock time is followed by the warning about a damaged end, if there is one, on standard error.
 - If `--ends-at` leaves no time certain, the warning about a period begins `All times are uncertain`.
 - With a period or `--stretches`, the message for exit code 1 never says that the faults are marked, since some may not be printed. It points to the whole timeline.

@@ -19,6 +19,13 @@ pub fn Period.touches(self, from: Time, to: Time) -> Bool {
 // Why a timeline can't show what was asked for.
 pub type Refusal = no_such_block(Block) | starts_too_late(last: Time) | ends_too_early(first: Time)
 
+pub fn Refusal.gives_time(self) -> Bool {
+  match self {
+    :no_such_block(_) => false
+    :starts_too_late(_) | :ends_too_early(_) => true
+  }
+}
+
 pub fn Focus.refusal(self, rows: [Row]) -> Refusal? {
   spec has_every_block = if @blocks is some(listed) {
     every block in listed {

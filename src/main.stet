@@ -8,6 +8,7 @@ import io
 import system
 import ./arguments
 import ./clock
+import ./ends
 import ./focus { Focus, Period, Refusal }
 import ./picking
 import ./report { View }
@@ -134,7 +135,12 @@ fn main() -> u8 {
   }
 
   if wanted.refusal(rows) is some(refusal) {
-    return io.report(2, "ridetrace: {refusal_text(refusal)}")
+    Log.line("ridetrace: {refusal_text(refusal)}")
+    if ends_at is not none and refusal.gives_time() and ends.is_end_damaged(rows) {
+      Log.line(system.unquoted_line(report.damaged_end_warning))
+    }
+
+    return 2
   }
 
   view: View = if options.stretches { :stretches } else { :timeline }

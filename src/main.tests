@@ -811,3 +811,14 @@ test "a clock time is never given without a warning if the end was spoiled" (
     expect said.count(late_warning) == if is_spoiled and said.contains("14:22:") { 1 } else { 0 }
   })
 }
+
+test "only a refusal that gives a clock time warns of a damaged end" with scenarios {
+  (args, words) = each(
+    ("--ends-at 14:22:40 --blocks 5", "--blocks lists block 5, which the trace doesn't have"),
+    ("--from 0:00:06", "--from is after the last row, which is at 0:00:05.127"),
+  )
+  expect_outcome(args, with_blank_end(), CommandResult {
+    exit_code: 2,
+    stderr: "ridetrace: {words}\n",
+  })
+}

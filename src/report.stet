@@ -1,11 +1,15 @@
 // Lays the timeline or its stretches out as text.
 import ./continuity { Break, Missing }
-import ./focus { Focus, most_blocks }
+import ./ends
+import ./focus { Focus, Period, most_blocks }
 import ./stretches { Stretch }
 import ./timeline { Cause, Fault, Row, Time }
 import ./track { Block, BlockCount }
 
 pub type View = timeline | stretches
+
+pub const damaged_end_warning =
+  "The trace's end is damaged or cut off, so all times may be too late."
 
 data Widths { time: Int, sequence: Int }
 data StretchWidths { from: Int, to: Int, length: Int }
@@ -22,8 +26,8 @@ pub fn write<E>(rows: [Row], focus: Focus, view: View, ends_at: Int?, add: fn([u
 
   add(legend(view, ends_at))
   match view {
-    :timeline => write_timeline(rows, focus, add)
-    :stretches => write_stretches(rows, focus, add)
+    :timeline => write_timeline(rows, focus, ends_at, add)
+    :stretches => write_stretches(rows, focus, ends_at, add)
   }
 }
 
@@ -44,16 +48,14 @@ fn legend(view: View, ends_at: Int?) -> Text {
 }
 
 // Time runs down the page, and each block has a column.
-fn write_timeline<E>(rows: [Row], focus: Focus, add: fn([u8]) fails E) {
+fn write_timeline<E>(rows: [Row], focus: Focus, ends_at: Int?, add: fn([u8]) fails E) {
   proved require is_printable(rows)
 
   (start, end) = focus.window(rows)
   window = rows[start..end]
   widths = widths_for(window, focus)
-  if focus.period.is_given()
-      and window.any(row => row.point.time.is_uncertain and focus.keeps(row)) {
-    add(period_warning(rows))
-  }
+  has_uncertain_time = window.any(row => row.point.time.is_uncertain and focus.keeps(row))
+  add(warnings(rows, focus.period, has_uncertain_time, ends_at))
 
   var headed: BlockCount? = none
   for row in window {
@@ -63,6 +65,14 @@ fn write_timeline<E>(rows: [Row], focus: Focus, add: fn([u8]) fails E) {
     headed = row.point.block_count
     add("{row_text(row, blocks, widths)}\n")
   }
+}
+
+// The lines under the legend. Takes the whole timeline, and whether a time that's picked has a `~`.
+fn warnings(rows: [Row], period: Period, has_uncertain_time: Bool, ends_at: Int?) -> Text {
+  var lines = ""
+  if period.is_given() and has_uncertain_time { lines.add(period_warning(rows)) }
+  if ends_at is not none and ends.is_end_damaged(rows) { lines.add("{damaged_end_warning}\n") }
+  lines
 }
 
 fn period_warning(rows: [Row]) -> Text {
@@ -138,7 +148,7 @@ fn symbol(row: Row, block: Block) -> Str {
 
 // The stretches are worked out twice, to fit the columns and to print them. All of them at once
 // could take many times the memory of the rows.
-fn write_stretches<E>(rows: [Row], focus: Focus, add: fn([u8]) fails E) {
+fn write_stretches<E>(rows: [Row], focus: Focus, ends_at: Int?, add: fn([u8]) fails E) {
   proved require is_printable(rows)
 
   var widths = StretchWidths { from: "from".size, to: "to".size, length: "length".size }
@@ -150,7 +160,7 @@ fn write_stretches<E>(rows: [Row], focus: Focus, add: fn([u8]) fails E) {
     if stretch.to.is_uncertain { has_uncertain_time = true }
   })
 
-  if focus.period.is_given() and has_uncertain_time { add(period_warning(rows)) }
+  add(warnings(rows, focus.period, has_uncertain_time, ends_at))
   add("\n{stretch_columns("block", "from", "to", "state", "length", widths)}\n")
   for_each_stretch(rows, focus, (block, stretch) => add("{stretch_text(block, stretch, widths)}\n"))
 }
