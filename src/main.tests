@@ -822,3 +822,27 @@ test "only a refusal that gives a clock time warns of a damaged end" with scenar
     stderr: "ridetrace: {words}\n",
   })
 }
+
+test "a period on an earlier day brings a warning" with scenarios {
+  stdout = """
+    # occupied   . clear   ? unknown   ~ uncertain time
+    Each row holds until the next. The last intact record is set to 24:00:05.000.
+    0:00:01.000 comes again at 24:00:01.000, so this may not be the day you asked for.
+
+            time  record  1 2 3 4
+    23:59:56.306      20  # . . .  snapshot
+    23:59:57.331      21  # # . .  block 2 occupied
+    23:59:59.873      23  . # . .  block 1 clear
+    24:00:02.440      25  . # # .  block 3 occupied
+    24:00:03.479      26  . . # .  block 2 clear
+    24:00:05.000      27  . . # .  last intact record
+
+    """
+  args = "--ends-at 24:00:05 --from 0:00:01"
+  expect_outcome(args, trace_of(short_ride), CommandResult { stdout })
+}
+
+test "a time to end at that's too early is offered on the next day" with scenarios {
+  words = "{too_early} 0:00:08.694 or later; if the trace ran past midnight, give 24:00:05.000\n"
+  expect_refusal("--ends-at 0:00:05", short_ride, words)
+}

@@ -52,6 +52,16 @@ rows = moved.stdout.splitlines()[4:]
 assert rows[0].startswith(b"999999280:00:00.999 ") and rows[-1].startswith(b"999999999:59:59.999 ")
 assert [row[19:] for row in rows] == [row[13:] for row in result.stdout.splitlines()[4:]]
 
+# A month's clock time is refused with the same time 30 days on, and the first day isn't taken for the last.
+refused = run(month, "--ends-at", "14:22:40")
+assert refused.returncode == 2, refused.stderr
+assert refused.stderr.endswith(b" 719:59:59.000 or later; if the trace ran past midnight, give 734:22:40.000\n")
+first_day = run(month, "--ends-at", "734:22:40", "--from", "14:23:00", "--to", "14:23:10")
+assert first_day.returncode == 0, first_day.stderr
+assert first_day.stdout.splitlines()[2] == (
+    b"14:23:00.000 comes again at 710:23:00.000, so this may not be the day you asked for."
+)
+
 # The same month twice over has the same rows, and one more.
 again = run(month + month)
 assert again.returncode == 1, again.stderr
