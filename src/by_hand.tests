@@ -67,9 +67,24 @@ fn ends_damaged(whole: [Line]) -> Bool {
   whole[end..].any(line => line.is_unreadable() or line.words.contains("cut off"))
 }
 
-fn clock_warnings(whole: [Line], ends_at: Int?) -> List<Text> {
-  if ends_at is none or not ends_damaged(whole) { return [] }
-  ["The trace's end is damaged or cut off, so all times may be too late."]
+const day = 24 * 60 * 60 * 1000
+
+fn clock_warnings(whole: [Line], period: Period, ends_at: Int?) -> List<Text> {
+  end = ends_at else return []
+  var lines = List<Text>()
+  if ends_damaged(whole) {
+    lines.push("The trace's end is damaged or cut off, so all times may be too late.")
+  }
+
+  asked = period.from else period.to else return lines
+  var again = asked
+  while again + day <= end { again += day }
+  if again > asked {
+    (first, second) = (report.ms_text(asked), report.ms_text(again))
+    lines.push("{first} comes again at {second}, so this may not be the day you asked for.")
+  }
+
+  lines
 }
 
 fn timeline_by_hand(whole: [Line], focus: Focus, ends_at: Int?) -> List<Text> {
@@ -83,7 +98,7 @@ fn timeline_by_hand(whole: [Line], focus: Focus, ends_at: Int?) -> List<Text> {
 
   times = lines.map(line => "{line.time}")
   (time_width, record_width) = (widest(times), max(6, widest(lines.map(line => "{line.record}"))))
-  var output = warning(whole, period, times) + clock_warnings(whole, ends_at)
+  var output = warning(whole, period, times) + clock_warnings(whole, period, ends_at)
   for index, line in lines {
     blocks: List<Block> = focus.blocks else copy all_blocks[..line.marks.size]
     width = if blocks[blocks.size - 1] > 9 { 3 } else { 2 }
@@ -145,7 +160,8 @@ fn stretches_by_hand(whole: [Line], focus: Focus, ends_at: Int?) -> List<Text> {
 
   (starts, ends) = (entries.map(entry => "{entry.from}"), entries.map(entry => "{entry.to}"))
   widths = (widest(starts), widest(ends), widest(entries.map(entry => "{entry.length}")))
-  var output = warning(whole, focus.period, starts + ends) + clock_warnings(whole, ends_at)
+  var output =
+    warning(whole, focus.period, starts + ends) + clock_warnings(whole, focus.period, ends_at)
   output.push("")
   for entry in entries {
     cells = [
@@ -176,6 +192,7 @@ test "both views are what the whole timeline gives by hand" (
   from: Near?,
   to: Near?,
   clock_start: u32?,
+  days_early: u8,
 ) {
   var rows = timeline.rows_of(trace_after(steps, block_count)) else return
   var whole = printed(rows, Focus {}, :timeline)[2..].filter_map(line => read_line(line))
@@ -198,6 +215,11 @@ test "both views are what the whole timeline gives by hand" (
 
   var focuses: List<Focus> = [Focus { period }]
   if not listed.is_empty() { focuses.push(Focus { blocks: listed, period }) }
+  if period.from is some(start) and start >= day {
+    earlier = start - (Int(days_early) % (start / day) + 1) * day
+    focuses.push(Focus { period: Period { ..period, from: earlier } })
+  }
+
   for wanted in focuses {
     if is_after(whole[0].time, period) {
       expect ends_at is not none and wanted.refusal(rows) is some(:ends_too_early(_))

@@ -2,6 +2,7 @@
 import server/scenarios { CommandResult, run_command, start_command, write_file }
 import ./controller { change, snapshot, trace_of }
 import ./record { Record }
+import ./timeline { Point, Row, Time }
 
 fn with_tool(scene: fn()) { scenarios.run(main, autostart: false, scene) }
 
@@ -845,4 +846,58 @@ test "a period on an earlier day brings a warning" with scenarios {
 test "a time to end at that's too early is offered on the next day" with scenarios {
   words = "{too_early} 0:00:08.694 or later; if the trace ran past midnight, give 24:00:05.000\n"
   expect_refusal("--ends-at 0:00:05", short_ride, words)
+}
+
+const day = 24 * 60 * 60 * 1000
+
+// Whole days and a few milliseconds are likely, so times often tie or only just miss.
+data Days { days: u8, ms: TimeOfDay }
+type TimeOfDay = Int where 0 <= it < day
+
+fn Days.total(self) -> Int { Int(@days) * day + @ms }
+
+// A quiet ride has just these two rows, however long it is.
+fn quiet_rows(length: Int) -> List<Row> {
+  start = Point { time: Time { ms: 0, is_uncertain: false }, sequence: 1, block_count: 1 }
+  end = Point { ..start, time: Time { ms: length, is_uncertain: false } }
+  occupancy = track.Occupancy { bits: 0 }
+  [
+    Row { point: start, occupancy, cause: :snapshot },
+    Row { point: end, occupancy, cause: :last_record },
+  ]
+}
+
+// Reads the time that follows these words, as an option would.
+fn time_after(text: Str, words: Str) -> Int? {
+  arguments.parse_time((try text.cut_text(words).1).cut(',').0)
+}
+
+test "a refusal's advice keeps the time of day, on the first day that's accepted" (
+  length: Days,
+  given: Days,
+) {
+  var rows = quiet_rows(length.total())
+  clock.set(edit rows, given.total()) catch e {
+    advice = time_after("{too_early_text(e)}", "past midnight, give ")
+    expect advice is some(ms) and ms % day == given.ms and ms - day < length.total() <= ms
+    return
+  }
+
+  expect given.total() >= length.total()
+}
+
+test "a period is on the last day that has its time, or the page says which day is" (
+  end: Days,
+  asked: Days,
+  view: View,
+) {
+  (ends_at, time) = (max(end.total(), asked.total()), min(end.total(), asked.total()))
+  period = each(Period { from: time }, Period { to: time }, Period { from: time, to: ends_at })
+  var page = List<u8>()
+  report.write(quiet_rows(ends_at), Focus { period }, view, ends_at, piece => page.extend(piece))
+
+  offered = time_after(page.utf8_lossy(), "\n{report.ms_text(time)} comes again at ")
+  latest = offered else time
+  expect latest % day == time % day and latest <= ends_at < latest + day
+  expect offered != time
 }
