@@ -39,7 +39,8 @@
 - A block's number and a time's hours may have leading zeros. A space, a sign, a `~` or an empty item makes a list or a time malformed.
 - If an option is given twice, the last one counts.
 - Malformed options are refused before the trace is read. Only one mistake is named. Among malformed options, and then among those that don't fit the trace, the order is `--ends-at`, `--blocks`, `--from`, `--to`.
-- A row's time keeps its `~` in a refusal. The legend's time and the earliest TIME that would do never have one, since they're values of `--ends-at`.
+- A row's time keeps its `~` in a refusal. The legend's time and the TIMEs that a refusal offers never have one, since they're values of `--ends-at`.
 - A refusal that gives a row's clock time is followed by the warning about a damaged end, if there is one, on standard error.
+- The warning about the day only compares the options, so it's given even if the trace covers just one of those days. A period that's refused doesn't get it.
 - If `--ends-at` leaves no time certain, the warning about a period begins `All times are uncertain`.
 - With a period or `--stretches`, the message for exit code 1 never says that the faults are marked, since some may not be printed. It points to the whole timeline.

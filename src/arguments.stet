@@ -20,7 +20,7 @@ pub fn parse_blocks(text: Str) -> List<Block>? {
 fn parse_block(digits: Str) -> Block? { Block.of(try digits.parse_digits(10)) }
 
 // Reads H:MM:SS or H:MM:SS.mmm, and returns it in milliseconds.
-pub fn parse_time(text: Str) -> Int? {
+pub fn parse_time(text: Str) -> Size? {
   (clock, fraction) = text.cut('.')
   [hours, minutes, seconds] = clock.split(':').list() else return none
   ms = fraction else "000"

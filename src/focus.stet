@@ -6,7 +6,7 @@ import ./track { Block, BlockCount, all_blocks }
 pub data Focus { blocks: List<Block>? = none, period: Period = Period {} }
 
 // In the timeline's milliseconds. Both ends are included, and either may be left out.
-pub data Period { from: Int? = none, to: Int? = none }
+pub data Period { from: Size? = none, to: Size? = none }
 
 pub fn Period.is_given(self) -> Bool { @from is not none or @to is not none }
 pub fn Period.starts_after(self, time: Time) -> Bool { @from is some(from) and time.ms < from }

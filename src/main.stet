@@ -34,7 +34,7 @@ Options is cli.Cli {
   ends_at as "--ends-at TIME"
 }
 
-fn Options.end_time(self) -> Int? { @ends_at.map(time => read_time("--ends-at", time)) }
+fn Options.end_time(self) -> Size? { @ends_at.map(time => read_time("--ends-at", time)) }
 
 fn Options.focus(self) -> Focus {
   claim if succeeds { picking.runs_forward(result.period) }
@@ -56,7 +56,7 @@ fn read_blocks(list: Str) -> List<Block> {
   )
 }
 
-fn read_time(option: LogLine, time: Str) -> Int {
+fn read_time(option: LogLine, time: Str) -> Size {
   arguments.parse_time(time)
     else fail cli.invalid("ridetrace", "{option} has to be a time, as H:MM:SS or H:MM:SS.mmm")
 }
@@ -73,7 +73,9 @@ fn refusal_text(refusal: Refusal) -> LogLine {
 
 fn too_early_text(refusal: clock.TooEarly) -> LogLine {
   earliest = system.unquoted_line(report.ms_text(refusal.earliest_ms))
-  "--ends-at would put the first row before 0:00:00.000, so it has to be {earliest} or later"
+  later_day = system.unquoted_line(report.ms_text(refusal.later_day_ms))
+  advice: LogLine = "if the trace ran past midnight, give {later_day}"
+  "--ends-at would put the first row before 0:00:00.000, so it has to be {earliest} or later; {advice}"
 }
 
 fn faults_text(are_all_shown: Bool) -> LogLine {

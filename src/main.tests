@@ -647,19 +647,23 @@ test "the earliest time to end at leaves the first row at zero" with scenarios {
 }
 
 const too_early = "--ends-at would put the first row before 0:00:00.000, so it has to be"
+const or_later = "or later; if the trace ran past midnight, give"
 
 test "a time to end at that's malformed or too early is refused first" with scenarios {
   (args, words) = each(
     ("--ends-at 14:32", "--ends-at has to be a time"),
     ("--blocks 0 --from 5 --ends-at 14:32", "--ends-at has to be a time"),
-    ("--ends-at 0:00:09.199", "{too_early} 0:00:09.200 or later\n"),
-    ("--blocks 5 --from 1:00:00 --ends-at 0:00:00", "{too_early} 0:00:09.200 or later\n"),
+    ("--ends-at 0:00:09.199", "{too_early} 0:00:09.200 {or_later} 24:00:09.199\n"),
+    (
+      "--blocks 5 --from 1:00:00 --ends-at 0:00:00",
+      "{too_early} 0:00:09.200 {or_later} 24:00:00.000\n",
+    ),
   )
   expect_refusal(args, one_train, words)
 }
 
 test "the earliest time to end at has no mark, so that it can be given back" with scenarios {
-  expect_refusal("--ends-at 0:00:06", enlarged, "{too_early} 0:00:06.662 or later\n")
+  expect_refusal("--ends-at 0:00:06", enlarged, "{too_early} 0:00:06.662 {or_later} 24:00:06.000\n")
 }
 
 test "a period that misses the moved times is refused, after any block" with scenarios {
@@ -844,7 +848,7 @@ test "a period on an earlier day brings a warning" with scenarios {
 }
 
 test "a time to end at that's too early is offered on the next day" with scenarios {
-  words = "{too_early} 0:00:08.694 or later; if the trace ran past midnight, give 24:00:05.000\n"
+  words = "{too_early} 0:00:08.694 {or_later} 24:00:05.000\n"
   expect_refusal("--ends-at 0:00:05", short_ride, words)
 }
 

@@ -1,4 +1,5 @@
 // Lays the timeline or its stretches out as text.
+import ./clock
 import ./continuity { Break, Missing }
 import ./ends
 import ./focus { Focus, Period, most_blocks }
@@ -21,7 +22,7 @@ pub spec fn is_printable(rows: [Row]) -> Bool {
 
 // Takes the whole timeline, and writes the part that's in focus. If its clock was set, `ends_at` is
 // the time that it was set to.
-pub fn write<E>(rows: [Row], focus: Focus, view: View, ends_at: Int?, add: fn([u8]) fails E) {
+pub fn write<E>(rows: [Row], focus: Focus, view: View, ends_at: Size?, add: fn([u8]) fails E) {
   proved require is_printable(rows)
 
   add(legend(view, ends_at))
@@ -31,7 +32,7 @@ pub fn write<E>(rows: [Row], focus: Focus, view: View, ends_at: Int?, add: fn([u
   }
 }
 
-fn legend(view: View, ends_at: Int?) -> Text {
+fn legend(view: View, ends_at: Size?) -> Text {
   origin = match ends_at {
     some(ms) => "The last intact record is set to {ms_text(ms)}."
     none => "Times count from the first intact record."
@@ -48,7 +49,7 @@ fn legend(view: View, ends_at: Int?) -> Text {
 }
 
 // Time runs down the page, and each block has a column.
-fn write_timeline<E>(rows: [Row], focus: Focus, ends_at: Int?, add: fn([u8]) fails E) {
+fn write_timeline<E>(rows: [Row], focus: Focus, ends_at: Size?, add: fn([u8]) fails E) {
   proved require is_printable(rows)
 
   (start, end) = focus.window(rows)
@@ -68,11 +69,21 @@ fn write_timeline<E>(rows: [Row], focus: Focus, ends_at: Int?, add: fn([u8]) fai
 }
 
 // The lines under the legend. Takes the whole timeline, and whether a time that's picked has a `~`.
-fn warnings(rows: [Row], period: Period, has_uncertain_time: Bool, ends_at: Int?) -> Text {
+fn warnings(rows: [Row], period: Period, has_uncertain_time: Bool, ends_at: Size?) -> Text {
   var lines = ""
   if period.is_given() and has_uncertain_time { lines.add(period_warning(rows)) }
-  if ends_at is not none and ends.is_end_damaged(rows) { lines.add("{damaged_end_warning}\n") }
+  end = ends_at else return lines
+  if ends.is_end_damaged(rows) { lines.add("{damaged_end_warning}\n") }
+  if (period.from else period.to) is some(asked)
+      and clock.last_recurrence(asked, end) is some(again) {
+    lines.add(day_warning(asked, again))
+  }
+
   lines
+}
+
+fn day_warning(asked: Int, again: Int) -> Text {
+  "{ms_text(asked)} comes again at {ms_text(again)}, so this may not be the day you asked for.\n"
 }
 
 fn period_warning(rows: [Row]) -> Text {
@@ -148,7 +159,7 @@ fn symbol(row: Row, block: Block) -> Str {
 
 // The stretches are worked out twice, to fit the columns and to print them. All of them at once
 // could take many times the memory of the rows.
-fn write_stretches<E>(rows: [Row], focus: Focus, ends_at: Int?, add: fn([u8]) fails E) {
+fn write_stretches<E>(rows: [Row], focus: Focus, ends_at: Size?, add: fn([u8]) fails E) {
   proved require is_printable(rows)
 
   var widths = StretchWidths { from: "from".size, to: "to".size, length: "length".size }
@@ -197,8 +208,8 @@ fn stretch_columns(
 pub fn time_text(time: Time) -> Text {
   mark = if time.is_uncertain { "~" } else { "" }
   seconds = time.ms / 1000
-  clock = "{seconds / 3600}:{(seconds / 60 % 60).zero_pad(2)}:{(seconds % 60).zero_pad(2)}"
-  "{mark}{clock}.{(time.ms % 1000).zero_pad(3)}"
+  whole = "{seconds / 3600}:{(seconds / 60 % 60).zero_pad(2)}:{(seconds % 60).zero_pad(2)}"
+  "{mark}{whole}.{(time.ms % 1000).zero_pad(3)}"
 }
 
 // A time that an option could give, which has no mark.
