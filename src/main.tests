@@ -697,7 +697,7 @@ test "a clock time that's counted back across a restart is uncertain" with scena
 
              time  record  5
     ~14:00:00.000      20  ?  snapshot
-    ~14:00:02.038      22  ?  the controller restarted, so later times are uncertain
+    ~14:00:02.038      22  ?  the controller restarted, so all times are uncertain, especially earlier ones
 
              time  record  5
     ~14:00:02.314       1  .  snapshot
@@ -904,4 +904,29 @@ test "a period is on the last day that has its time, or the page says which day 
   latest = offered else time
   expect latest % day == time % day and latest <= ends_at < latest + day
   expect offered != time
+}
+
+const long_gap: List<Record> =
+  short_ride[..2] + [snapshot(70, 5127, 0b0100), change(71, 6166, 4, :occupied)]
+
+test "once the clock is set, a gap's row points at the earlier times" with scenarios {
+  stdout = """
+    # occupied   . clear   ? unknown   ~ uncertain time
+    Each row holds until the next. The last intact record is set to 14:22:40.000.
+
+             time  record  1 2 3 4
+    ~14:22:33.851      20  # . . .  snapshot
+    ~14:22:34.876      21  # # . .  block 2 occupied
+    ~14:22:34.876      21  ? ? ? ?  records 22 to 69 are missing and could hide a rollover, so all times are uncertain, especially earlier ones
+    ~14:22:38.961      70  . . # .  snapshot
+    ~14:22:40.000      71  . . # #  block 4 occupied
+    ~14:22:40.000      71  . . # #  last intact record
+
+    """
+  stderr = "ridetrace: the trace has gaps or damage, which the timeline marks\n"
+  expect_outcome("--ends-at 14:22:40", trace_of(long_gap), CommandResult {
+    exit_code: 1,
+    stdout,
+    stderr,
+  })
 }
