@@ -35,13 +35,18 @@ fn ms_in(time: Str) -> Int {
 
 fn Line.mark(self, block: Int) -> Str { @marks.slice(block - 1, block) else "?" }
 fn Line.changes(self, block: Int) -> Bool { @words.starts_with("block {block} ") }
+fn Line.loses_time(self) -> Bool { @words.contains("times are uncertain") }
 
 fn moved_by_hand(whole: [Line], ends_at: Int) -> List<Line> {
   end = whole.first_where(line => line.words == "last intact record") else panic("it's printed")
-  is_uncertain = whole.any(line => line.words.ends_with("later times are uncertain"))
+  is_uncertain = whole.any(line => line.loses_time())
   whole.map(line => {
     ms = ends_at - (ms_in(end.time) - ms_in(line.time))
-    Line { ..line, time: report.time_text(timeline.Time { ms, is_uncertain }) }
+    words = line.words.replace(
+      "so later times are uncertain",
+      "so all times are uncertain, especially earlier ones",
+    )
+    Line { ..line, time: report.time_text(timeline.Time { ms, is_uncertain }), words }
   })
 }
 
@@ -124,7 +129,7 @@ fn entries_for(whole: [Line], block: Block) -> List<Entry> {
     first = whole[done]
     var is_uncertain = false
     while done < whole.size and whole[done].mark(block) == first.mark(block) {
-      if whole[done].words.ends_with("later times are uncertain") { is_uncertain = true }
+      if whole[done].loses_time() { is_uncertain = true }
       done += 1
     }
 

@@ -2,7 +2,9 @@
 // expected rows come from the spec and the ride's true clock, and not from the records.
 import ./clock
 import ./controller { encode }
+import ./focus { Focus }
 import ./record { Event, Record }
+import ./report
 import ./timeline { Point, Time }
 import ./track { Block, BlockCount, Occupancy }
 
@@ -311,6 +313,21 @@ test "a file cut anywhere shows all that came before" (
   expect readings(before_cut) == expected_readings(ride, before_cut)
 }
 
+fn Ride.used(self) -> List<Fact> {
+  intact = @arrivals.filter(arrival => arrival.is_intact_in(@trace))
+  var used = List<Fact>()
+  for index, arrival in intact {
+    if is_news(intact, index) { used.push(arrival.fact) }
+  }
+
+  used
+}
+
+// The point's time counts from when the ride's clock showed `zero`.
+fn has_true_time(point: Point, used: [Fact], zero: Int) -> Bool {
+  used.any(fact => fact.sequence == point.sequence and fact.clock_ms() == zero + point.time.ms)
+}
+
 test "an unmarked clock time is what the ride's own clock showed" (
   steps: List<Step>,
   blocks: BlockCount,
@@ -319,18 +336,33 @@ test "an unmarked clock time is what the ride's own clock showed" (
   // A stall breaks the controller's promise, and can hide a rollover with no sign.
   ride = ride_of(steps.filter(step => step is not :stall(_)), blocks, counter)
   var rows = timeline.rows_of(ride.trace) else return
-  intact = ride.arrivals.filter(arrival => arrival.is_intact_in(ride.trace))
-  var used = List<Fact>()
-  for index, arrival in intact {
-    if is_news(intact, index) { used.push(arrival.fact) }
-  }
-
+  used = ride.used()
   clock.set(edit rows, used[used.size - 1].clock_ms())
   for row in rows {
-    expect row.point.time.is_uncertain
-      or used.any(
-        fact => fact.sequence == row.point.sequence and fact.clock_ms() == row.point.time.ms
-      )
+    expect row.point.time.is_uncertain or has_true_time(row.point, used, 0)
+  }
+}
+
+test "a row that doubts some times points at those that are wrong" (
+  steps: List<Step>,
+  blocks: BlockCount,
+  has_clock: Bool,
+) {
+  ride = ride_of(steps.filter(step => step is not :stall(_)), blocks, 0)
+  var rows = timeline.rows_of(ride.trace) else return
+  used = ride.used()
+  ends_at: Size? = if has_clock { used[used.size - 1].clock_ms() } else { none }
+  if ends_at is some(ms) { clock.set(edit rows, ms) }
+  zero = if has_clock { 0 } else { used[0].clock_ms() }
+
+  var page = List<u8>()
+  report.write(rows, Focus {}, :timeline, ends_at, piece => page.extend(piece))
+  lines = page.utf8_lossy().lines()[2..].filter(line => line.contains(":")).map(line => "{line}")
+  expect lines.size == rows.size
+  for at, row in rows {
+    expect has_true_time(row.point, used, zero)
+      or lines[..at].any(above => above.ends_with("later times are uncertain"))
+      or lines[at..].any(below => below.ends_with("especially earlier ones"))
   }
 }
 
