@@ -1,8 +1,5 @@
 # Notes
 
-## Open questions
-- With `--ends-at`, which times should have a `~` if the trace lost time, as at a restart or a gap that could hide a rollover? The ticket doesn't say. The clock is set from the end, so it's the times before the loss that may be wrong, and rule 4 needs them marked. That rule also marks every later time, as the row's words say. So for now every time in such a trace has a `~`. Those after the last loss are as right as the TIME given, and could go unmarked if the owner changes rule 4's second sentence.
-
 ## Rules that must always hold
 1. A block is never shown as occupied or clear on a guess.
 2. After a missing, damaged or stale record, every block is unknown from the last trustworthy record until the next full snapshot that's used, and no longer.

@@ -75,7 +75,7 @@ Four options work in any combination.
 - The trace's *end is damaged* if a row for unreadable bytes or a cut comes below `last intact record`. Stale records alone don't count. That record may then be from well before you took the trace, so a line under the legend warns that all times may be too late, whatever is picked.
 - Hours don't wrap at 24. For a trace that ran past midnight, give ten past one as `25:10:00`. A TIME that's too early is refused, and the message offers the same time of day on the first day that would do.
 - Add those days to `--from` and `--to` too. If `--from`, or else `--to`, is 24 hours or more before TIME, a line under the legend gives the last time that it comes again, and warns that this may not be the day you asked for.
-- If any time has a `~` without `--ends-at`, they all have one with it, since the earlier ones are counted back across the lost time. After a restart or a long gap, the rows above it may really be earlier than they say. Lengths keep their own marks.
+- If any time has a `~` without `--ends-at`, they all have one with it, since the earlier ones are counted back across the lost time. After a restart or a long gap, the rows above it may really be earlier than they say, so its row says `all times are uncertain, especially earlier ones`. Lengths keep their own marks.
 
 ## Exit codes, samples and size
 Codes 0 and 1 judge the whole trace, whatever part of it is printed.

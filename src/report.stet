@@ -12,6 +12,12 @@ pub type View = timeline | stretches
 pub const damaged_end_warning =
   "The trace's end is damaged or cut off, so all times may be too late."
 
+// Where times are counted from. Lost time spoils those on its far side.
+table Origin   | doubt: Str {
+  first_record | "later times are uncertain"
+  last_record  | "all times are uncertain, especially earlier ones"
+}
+
 data Widths { time: Int, sequence: Int }
 data StretchWidths { from: Int, to: Int, length: Int }
 
@@ -58,13 +64,14 @@ fn write_timeline<E>(rows: [Row], focus: Focus, ends_at: Size?, add: fn([u8]) fa
   has_uncertain_time = window.any(row => row.point.time.is_uncertain and focus.keeps(row))
   add(warnings(rows, focus.period, has_uncertain_time, ends_at))
 
+  origin: Origin = if ends_at is none { :first_record } else { :last_record }
   var headed: BlockCount? = none
   for row in window {
     if not focus.keeps(row) { continue }
     blocks = focus.blocks_shown(row.point.block_count)
     if headed != row.point.block_count { add("\n{heading(blocks, widths)}\n") }
     headed = row.point.block_count
-    add("{row_text(row, blocks, widths)}\n")
+    add("{row_text(row, blocks, widths, origin)}\n")
   }
 }
 
@@ -110,10 +117,10 @@ fn heading(blocks: [Block], widths: Widths) -> Text {
   columns("time", "record", numbers, widths)
 }
 
-fn row_text(row: Row, blocks: [Block], widths: Widths) -> Text {
+fn row_text(row: Row, blocks: [Block], widths: Widths, origin: Origin) -> Text {
   states = occupancy_text(row, blocks)
   start = columns(time_text(row.point.time), "{row.point.sequence}", states, widths)
-  "{start}  {cause_text(row.cause)}"
+  "{start}  {cause_text(row.cause, origin)}"
 }
 
 fn occupancy_text(row: Row, blocks: [Block]) -> Text {
@@ -215,17 +222,17 @@ pub fn time_text(time: Time) -> Text {
 // A time that an option could give, which has no mark.
 pub fn ms_text(ms: Int) -> Text { time_text(Time { ms, is_uncertain: false }) }
 
-fn cause_text(cause: Cause) -> Text {
+fn cause_text(cause: Cause, origin: Origin) -> Text {
   match cause {
     :snapshot => "snapshot"
     :change(block, state) => "block {block} {state.name}"
     :no_snapshot_yet => "no snapshot yet"
     :last_record => "last intact record"
-    :fault(fault) => fault_text(fault)
+    :fault(fault) => fault_text(fault, origin)
   }
 }
 
-fn fault_text(fault: Fault) -> Text {
+fn fault_text(fault: Fault, origin: Origin) -> Text {
   match fault {
     :unreadable(offset, size) => "{size.with_noun("unreadable byte")} at offset {offset}"
     :stale(offset, count) =>
@@ -233,7 +240,7 @@ fn fault_text(fault: Fault) -> Text {
     :cut_off(offset) => "the file is cut off in the record at offset {offset}"
     :contradicted(sequence) => "record {sequence} shows that a change went unrecorded"
     :broken(found) => {
-      warning = if found.loses_time() { ", so later times are uncertain" } else { "" }
+      warning = if found.loses_time() { ", so {origin.doubt}" } else { "" }
       "{break_text(found)}{warning}"
     }
   }
