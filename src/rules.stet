@@ -251,7 +251,7 @@ proof fn change_lines_follow_on(records: [Used], last: Int, i: Int) {
   }
 }
 
-proof fn no_earlier_line_is_the_last(records: [Used], last: Int) {
+pub proof fn no_earlier_line_is_the_last(records: [Used], last: Int) {
   require 0 <= last < records.size
   decreases last
 
