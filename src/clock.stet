@@ -31,7 +31,10 @@ pub fn set(edit rows: List<Row>, ends_at: Size) {
 
   spec length = (old rows)[(old rows).size - 1].point.time.ms
   claim if ends_at < length {
-    fails TooEarly { earliest_ms: length, .. }
+    fails TooEarly {
+      earliest_ms: length,
+      later_day_ms: ends_at + (length - ends_at).ceil_div(86_400_000) * 86_400_000,
+    }
   } else {
     succeeds and are_set(rows, old rows, ends_at)
   }
@@ -60,6 +63,12 @@ fn first_recurrence(time: Size, earliest: Int) -> Int {
 // Adds the most whole days to `time` that leave it at or before `ends_at`. Returns none if even one
 // is too many.
 pub fn last_recurrence(time: Size, ends_at: Size) -> Int? {
+  spec day = 24 * 60 * 60 * 1000
+  claim match result {
+    none => ends_at < time + day
+    some(again) => again > time and again % day == time % day and again <= ends_at < again + day
+  }
+
   days = (ends_at - time) / day_ms
   if days > 0 { time + days * day_ms } else { none }
 }
