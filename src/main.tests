@@ -930,3 +930,53 @@ test "once the clock is set, a gap's row points at the earlier times" with scena
     stderr,
   })
 }
+
+test "time that's lost from the end isn't listed as no time" with scenarios {
+  stdout = """
+    {stretches_legend}
+
+    block         from           to  state          length
+        2  0:00:00.000  0:00:01.025  clear     0:00:01.025 or more
+        2  0:00:01.025  0:00:05.127  occupied  0:00:04.102 or more
+        2  0:00:05.127  0:00:05.127  unknown   0:00:00.000 or more
+
+    """
+  expect_outcome("--stretches --blocks 2", with_blank_end(), faulty(stdout))
+}
+
+test "stray bytes at the start and a cut each leave a length open" with scenarios {
+  trace = concat(["noise", trace_of(short_ride[1..])[..154]])
+  stdout = """
+    {stretches_legend}
+
+    block         from           to  state          length
+        2  0:00:00.000  0:00:01.775  unknown   0:00:01.775 or more
+        2  0:00:01.775  0:00:06.148  occupied  0:00:04.373 or more
+        2  0:00:06.148  0:00:06.148  clear     0:00:00.000 or more
+        2  0:00:06.148  0:00:06.148  unknown   0:00:00.000 or more
+        3  0:00:00.000  0:00:01.775  unknown   0:00:01.775 or more
+        3  0:00:01.775  0:00:05.109  clear     0:00:03.334 or more
+        3  0:00:05.109  0:00:06.148  occupied  0:00:01.039 or more
+        3  0:00:06.148  0:00:06.148  unknown   0:00:00.000 or more
+
+    """
+  expect_outcome("--stretches --blocks 2-3", trace, faulty(stdout))
+}
+
+test "all three warnings come in order, and only the last unknown length is open" with scenarios {
+  trace = trace_of(long_gap) + trace_of([short_ride[7]])[..9]
+  stdout = """
+    The last intact record is set to 48:00:05.000. ~ marks an uncertain time or length.
+    All times are uncertain, so this may not be the period you asked for.
+    {late_warning}
+    0:00:05.000 comes again at 48:00:05.000, so this may not be the day you asked for.
+
+    block           from             to  state           length
+        3  ~47:59:58.851  ~47:59:59.876  clear      0:00:01.025 or more
+        3  ~47:59:59.876  ~48:00:03.961  unknown   ~0:00:04.085
+        3  ~48:00:03.961  ~48:00:05.000  occupied   0:00:01.039 or more
+        3  ~48:00:05.000  ~48:00:05.000  unknown    0:00:00.000 or more
+
+    """
+  expect_outcome("--stretches --blocks 3 --ends-at 48:00:05 --from 0:00:05", trace, faulty(stdout))
+}
