@@ -126,7 +126,7 @@ data Entry { block: Text, from: Text, to: Text, state: Text, length: Text, suffi
 fn entries_for(whole: [Line], block: Block) -> List<Entry> {
   var entries = List<Entry>(), done = 0
   while done < whole.size {
-    first = whole[done]
+    (first, is_first) = (whole[done], done == 0)
     var is_uncertain = false
     while done < whole.size and whole[done].mark(block) == first.mark(block) {
       if whole[done].loses_time() { is_uncertain = true }
@@ -134,7 +134,9 @@ fn entries_for(whole: [Line], block: Block) -> List<Entry> {
     }
 
     next = whole.get(done) else whole[done - 1]
-    is_exact = first.mark(block) == "?" or (first.changes(block) and next.changes(block))
+    is_open = (is_first and first.is_unreadable()) or (done == whole.size and ends_damaged(whole))
+    is_exact =
+      not is_open and (first.mark(block) == "?" or (first.changes(block) and next.changes(block)))
     ms = ms_in(next.time) - ms_in(first.time)
     entries.push(Entry {
       block: "{block}",

@@ -3,7 +3,7 @@ import ./clock
 import ./model
 import ./rules
 import ./scan { Found }
-import ./selection
+import ./selection { Used }
 import ./timeline { Row }
 
 // Takes the whole timeline, and says whether a row for unreadable bytes or a cut comes below `last
@@ -53,6 +53,30 @@ pub proof fn the_end_is_judged_rightly(trace: [u8], unset: [Row], rows: [Row], e
   prove every i in 0..damage.size { rows[end + 1 + i].cause == :fault(damage[i]) }
   prove every i in end + 1..rows.size { rows[i].cause == :fault(damage[i - end - 1]) }
   prove ends_in_stray_bytes(trace) == any fault in damage { fault is not :stale(_, _) }
+}
+
+pub proof fn the_start_is_judged_rightly(trace: [u8], rows: [Row]) {
+  require rules.are_rows_of(rows, trace)
+
+  spec records = scan.records_in(trace)
+  claim (rows[0].cause is :fault(:unreadable(_, _))) == (records[0].offset > 0)
+
+  used = rules.used_in(trace)
+  selection.used_records_are_kept(records, 1, records.size)
+  the_first_line_stays(used, used.size - 1)
+}
+
+proof fn the_first_line_stays(used: [Used], last: Int) {
+  require 0 <= last < used.size
+  decreases last
+
+  claim model.lines_to(used, last).size > 0
+  claim model.lines_to(used, last)[0] == model.lines_to(used, 0)[0]
+
+  if last > 0 {
+    the_first_line_stays(used, last - 1)
+    the_first_line_stays(used, model.snapshot_for(used, last - 1))
+  }
 }
 
 proof fn stray_bytes_are_listed(records: [Found], count: Int) {

@@ -1,4 +1,6 @@
-// Rule 11, proved against what really happened on the track. Only proofs are here.
+// Rule 11, proved against what really happened on the track, and what an unknown length may leave
+// out. Only proofs are here.
+import ./ends
 import ./rules
 import ./scan
 import ./stretches { Span }
@@ -46,6 +48,21 @@ pub proof fn a_length_tells_the_truth(
   truth.a_row_tells_the_truth(trace, rows, closing, ride, sources)
   rules.a_change_row_changes_one_block(trace, rows, span.start)
   rules.a_change_row_changes_one_block(trace, rows, closing)
+}
+
+// For any file. No record dates the stray bytes at either end, so they could stand for any time.
+pub proof fn lost_time_leaves_a_length_open(trace: [u8], rows: [Row], block: Block, span: Span) {
+  require rules.are_rows_of(rows, trace), stretches.is_stretch(rows, block, span)
+  require every row in rows { row.point.time.ms >= 0 }
+
+  spec stretch = stretches.describe(rows, block, span)
+  spec is_open = (span.start == 0 and scan.records_in(trace)[0].offset > 0)
+    or (span.end == rows.size and ends.ends_in_stray_bytes(trace))
+  claim if is_open { stretch.may_be_longer }
+  claim if stretch.state is none and not is_open { not stretch.may_be_longer }
+
+  ends.the_start_is_judged_rightly(trace, rows)
+  ends.the_end_is_judged_rightly(trace, rows, rows, none)
 }
 
 proof fn known_rows_add_up(
