@@ -53,7 +53,7 @@ Four options work in any combination.
         2  0:00:34.000  0:00:41.500  clear     0:00:07.500 or more
         2  0:00:41.500  0:01:11.700  occupied  0:00:30.200
 
-- `or more` means that the change at the stretch's start or end wasn't seen.
+- `or more` means that the change at the stretch's start or end wasn't seen. An unknown stretch only gets it where time may be lost from the trace's own start or end: as a block's first, if unreadable bytes come before the first intact record, or as its last, if the end is damaged (see below).
 - A length only gets a `~` if time was lost within that stretch. So it can be exact between two uncertain times.
 - The period is compared with the printed times, `~` or not. If one that's printed has a `~`, a line under the legend warns that this may not be the period you asked for.
 

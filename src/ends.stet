@@ -1,10 +1,15 @@
-// Whether time may have been lost from a trace's end, where no later record can show how much.
+// Whether time may have been lost from a trace's start or end, where no record can show how much.
 import ./clock
 import ./model
 import ./rules
 import ./scan { Found }
 import ./selection { Used }
 import ./timeline { Row }
+
+// Takes the whole timeline, and says whether unreadable bytes come before the first intact record.
+pub fn is_start_damaged(rows: [Row]) -> Bool {
+  rows.first()?.cause is some(:fault(:unreadable(_, _)))
+}
 
 // Takes the whole timeline, and says whether a row for unreadable bytes or a cut comes below `last
 // intact record`. The only other rows below it are for stale records, which don't count.
@@ -59,7 +64,7 @@ pub proof fn the_start_is_judged_rightly(trace: [u8], rows: [Row]) {
   require rules.are_rows_of(rows, trace)
 
   spec records = scan.records_in(trace)
-  claim (rows[0].cause is :fault(:unreadable(_, _))) == (records[0].offset > 0)
+  claim is_start_damaged(rows) == (records[0].offset > 0)
 
   used = rules.used_in(trace)
   selection.used_records_are_kept(records, 1, records.size)

@@ -1,4 +1,5 @@
 // Divides a block's timeline into stretches, in each of which it has one state.
+import ./ends
 import ./focus { Period }
 import ./timeline { Row, Time }
 import ./track { Block, State }
@@ -74,7 +75,10 @@ pub fn describe(rows: [Row], block: Block, span: Span) -> Stretch {
 
   state = first.state(block)
   is_whole = is_change_of(first, block) and is_change_of(closing, block)
-  Stretch { state, from, to, length, may_be_longer: state is not none and not is_whole }
+  is_open = (span.start == 0 and ends.is_start_damaged(rows))
+    or (span.end == rows.size and ends.is_end_damaged(rows))
+  may_be_longer = is_open or (state is not none and not is_whole)
+  Stretch { state, from, to, length, may_be_longer }
 }
 
 fn loses_time(row: Row) -> Bool { row.cause is :fault(:broken(found)) and found.loses_time() }
