@@ -48,6 +48,9 @@ diff "$samples/whole.txt" out
 if [ -e /dev/full ]; then
   expect_exit 3 sh -c '"$PROGRAM" "$1" > /dev/full' sh "$samples/whole.trace"
   expect_text err 'the timeline is incomplete'
+
+  expect_exit 3 sh -c '"$PROGRAM" --help > /dev/full'
+  expect_text err 'the help is incomplete'
 fi
 
 printf 'not a trace' > in
