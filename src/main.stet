@@ -6,6 +6,7 @@ must only panic explicitly
 import cli
 import io
 import system
+import tasks
 import ./arguments
 import ./clock
 import ./ends
@@ -101,6 +102,13 @@ fn main() -> u8 {
   claim before report.write(rows, picked, _, _, _) {
     (last Options.focus(_) returned asked and asked == picked) and picked.refusal(rows) is none
   }
+
+  // Nothing ends the program early with a code of its own, which these claims wouldn't see.
+  claim tasks.Exit.quit never called
+
+  // Whatever was asked for, exit codes 0 and 1 mean that it was printed, and that none was lost.
+  claim if result <= 1 { io.with_stdout returned _ }
+  claim if io.with_stdout failed { result == 3 }
 
   // Once the options ask for a timeline, exit codes 0 and 1 mean that it was written.
   claim cli.read<Options> called

@@ -53,6 +53,12 @@ if [ -e /dev/full ]; then
   expect_text err 'the help is incomplete'
 fi
 
+# Whatever it prints, it says so if that's lost.
+for options in '' --stretches '--ends-at 1:00:00' --help -h '--stretches --help'; do
+  expect_exit 3 sh -c '"$PROGRAM" $1 "$2" >&-' sh "$options" "$samples/whole.trace"
+  expect_text err 'is incomplete'
+done
+
 printf 'not a trace' > in
 expect_exit 2 "$PROGRAM" in
 expect_text err 'no intact record'
