@@ -82,10 +82,10 @@ Codes 0 and 1 judge the whole trace, whatever part of it is printed.
 
 | Exit code | Meaning |
 |-|-|
-| 0 | The timeline or its stretches were printed, and no fault was found. |
+| 0 | The timeline or its stretches were printed, and no fault was found. `--help` gives 0 too. |
 | 1 | They were printed, and the trace has a fault: a gap, damage, a stale record, a cut, a restart, or a record that doesn't fit the ones before it. |
 | 2 | Nothing was printed: a wrong option, a block that no row has, an `--ends-at` that would put the first row before 0:00:00.000, `--from` after the last row, `--to` before the first, an unreadable file, or no intact record. |
-| 3 | The output couldn't be written. |
+| 3 | The output couldn't be written, even if it was only the help. |
 | 141 | Its reader stopped early, as with `\| head`. |
 
 samples/ has one made-up ride seven ways: whole, missing, damaged, long-gap, restart, swapped and cut-off. Each `.trace` has its timeline beside it, and `python3 samples/make.py` writes the traces again.

@@ -89,6 +89,15 @@ fn faults_text(are_all_shown: Bool) -> LogLine {
 
 fn read_trace(file: cli.FileOrDash?) -> List<u8> { io.reader_or_stdin(file?.path()).read_all() }
 
+// The library would print it too, but exits with 101 if it's lost.
+fn print_help(lines: [LogLine]) -> u8 {
+  io.with_stdout(add => for line in lines { add("{line.unquoted()}\n") }) catch e {
+    return io.report(3, "ridetrace: the help is incomplete: {e}")
+  }
+
+  0
+}
+
 fn main() -> u8 {
   // The timeline is of the bytes that were read, and its rows are the ones that are printed, with
   // the clock set as the options asked.
@@ -131,7 +140,10 @@ fn main() -> u8 {
     }
   }
 
-  options = cli.read<Options>("ridetrace") catch e { return cli.report(e) }
+  options = cli.read<Options>("ridetrace", prints_help: false) catch e {
+    return if e.reason is :help { print_help(e.help) } else { cli.report(e) }
+  }
+
   ends_at = options.end_time() catch e { return cli.report(e) }
   wanted = options.focus() catch e { return cli.report(e) }
   trace = read_trace(options.file) catch e { return io.report(2, "ridetrace: {e}") }
