@@ -43,7 +43,6 @@ pub proof fn a_length_tells_the_truth(
 
   // Only a fault can lose time, and a fault's row is unknown.
   prove every i in span.start..span.end { rows[i].cause is not :fault(_) }
-  prove every row in rows[span.start..span.end] { row.cause is not :fault(_) }
 
   closing = min(span.end, rows.size - 1)
   rules.the_rows_keep_the_order_of_the_file(trace, rows, span.start, closing)
