@@ -62,6 +62,12 @@ assert first_day.stdout.splitlines()[2] == (
     b"14:23:00.000 comes again at 710:23:00.000, so this may not be the day you asked for."
 )
 
+# Cut off, the month warns of its end even on its first day, and its last length is open.
+cut = run(month[:-1], "--ends-at", "734:22:40", "--stretches", "--blocks", "2", "--from", "14:23:00")
+assert cut.returncode == 1, cut.stderr
+assert cut.stdout.splitlines()[1] == b"The trace's end is damaged or cut off, so all times may be too late."
+assert cut.stdout.endswith(b"  734:22:40.000  734:22:40.000  unknown     0:00:00.000 or more\n")
+
 # The same month twice over has the same rows, and one more.
 again = run(month + month)
 assert again.returncode == 1, again.stderr
