@@ -22,7 +22,7 @@ With no file, or `-`, it reads standard input. Time runs down the page, and each
 
 - After a missing or damaged record, every block is `?` from the last trustworthy record, which the row names, until the next snapshot. Reading resumes at the next intact record, at whatever byte it starts.
 - The controller's counter rolls over every 65.536 seconds, and the timeline runs on. If a gap is long enough to hide a rollover, all later times get a `~`. They may then be short by a multiple of 65.536 seconds, as the last four above are.
-- A record that's late or repeated is *stale*: it's no newer than one already used from its boot. It's left out, and counts as damage, but changes no time.
+- A record that's late or repeated is *stale*: it's no newer than one already used from its boot. It's left out, and counts as damage, but changes no time. A record that comes early makes those that it overtook stale, and even an exact copy of the record before counts as damage.
 - A file that's cut off shows everything before the cut.
 
 Records aren't reordered. So if a trace's halves were swapped, the older half is left out, as at the end of samples/swapped.txt:
@@ -121,9 +121,13 @@ The proofs follow a trace from its bytes to its rows, before those are laid out 
 - `--ends-at` gives the `last intact record` row that time, and moves every row by the same amount. Only the times and their `~` change: the rows keep their order, and each stretch keeps its state, length and `or more`. Without it, no row is moved. (clock, moving, main)
 - Of the rows that `--blocks` leaves, a period picks those in it, the last before it and the first after it. Picking never changes or hides a listed block's state at any instant of the period. Both hold with `--ends-at` too. (picking)
 - A block's rows are divided into stretches wherever its state changes. Those that touch the period are picked, each once and in order. (stretches)
+- The end is judged damaged exactly when a row for unreadable bytes or a cut is below `last intact record`. That's exactly when some byte after the last record used is part of no intact record. Printing the warning is only tested. (ends)
+- A block's last stretch gets `or more` if the end is damaged, and so does its first if any byte comes before the first intact record. No other unknown stretch does. (lengths)
+- For a TIME that's too early, the later one that's worked out has the fewest whole days added that would do. A time is found to come again exactly when it's 24 hours or more before TIME, and then on the last day that fits. Choosing between `--from` and `--to` for that, and printing either answer, are only tested. (clock)
 - These are refused: a listed block that no row has, a period that starts after the last row or ends before the first, and an `--ends-at` that would put the first row before zero. (focus, clock, main)
 
 **Exit codes and crashes**
+- Exit code 0 or 1 means that all the output was written, even if it was only the help. If writing it fails, the code is 3, unless a closed pipe ends the program first. (main)
 - Given valid options that don't ask for help, exit code 0 or 1 means that printing finished. The code is 0 if no fault shows in the trace, and 1 if any does. NOTES.md says what counts as one. Whole records that are lost from the file's start or end don't show. (main, rules)
 - Working out the rows always ends, and no input makes this program's own code overflow or read out of range. The one exception is checked at run time: it stops if a trace covers 292 million years. It can still run out of memory.
 
@@ -138,9 +142,10 @@ These hold however its records are lost, repeated or reordered, and whatever byt
 
 ## What's only tested
 - That the command reads all of the file or standard input, reads each option as it was typed, and refuses nothing that it should print. So are its messages.
-- The rest of the printed text: the legends, the warning about a period, the digits of each time and number, and the words for each cause. Generated rows, and each block of every size of ride, are printed and read back.
+- The rest of the printed text: the legends, the warnings, the help, the digits of each time and number, and the words for each cause. Generated rows, and each block of every size of ride, are printed and read back.
+- That a damaged end's warning comes with every clock time, in either view or a refusal, and that a period on an earlier day is questioned. Endings, periods and times of up to 255 days are generated. On generated rides, a row's words also have to point at each time that's really wrong.
 - That each picked row or stretch is printed once, for the right blocks and under the right heading, and that no other is. On generated rides, both views are compared with what the whole timeline's text gives by hand, with and without a clock.
-- In `--stretches`, the `from` and `to` times and their `~`, and an unknown stretch's length and its `~`. It's also only tested that a stretch isn't called `unknown`, or given `or more`, without need.
+- In `--stretches`, the `from` and `to` times and their `~`, and an unknown stretch's length and its `~`. It's also only tested that a stretch isn't called `unknown` without need, and that an occupied or clear one isn't given `or more` without need.
 - Speed, on a month of records. Memory is only measured by hand.
 
 Generated rides also check the rows without the model. They have from 1 to 64 blocks and every kind of fault, are cut at random, and are compared with what really happened. The samples come from a separate writer.
