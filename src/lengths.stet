@@ -1,4 +1,4 @@
-// Rule 11, proved against what really happened on the track, and what an unknown length may leave
+// Rule 10, proved against what really happened on the track, and what an unknown length may leave
 // out. Only proofs are here.
 import ./ends
 import ./rules

@@ -1,4 +1,4 @@
-// Rules 4 and 12, proved of a timeline whose clock was set. Only proofs are here.
+// Rules 4 and 11, proved of a timeline whose clock was set. Only proofs are here.
 import ./clock
 import ./rules
 import ./scan
@@ -7,7 +7,7 @@ import ./timeline { Row }
 import ./track { Block }
 import ./truth { Fact }
 
-// Rule 12, for any two rows of any file.
+// Rule 11, for any two rows of any file.
 pub proof fn the_rows_move_together(
   trace: [u8],
   unset: [Row],
@@ -52,7 +52,7 @@ pub proof fn a_clock_time_tells_the_truth(
   truth.a_row_tells_the_truth(trace, unset, end, ride, sources)
 }
 
-// The stretches are the same but for their ends' times, so rule 11 still holds.
+// The stretches are the same but for their ends' times, so rule 10 still holds.
 pub proof fn a_stretch_keeps_its_length(
   unset: [Row],
   rows: [Row],

@@ -1,4 +1,4 @@
-// Which rows a period and a list of blocks pick, and rule 10, for any file, whether or not its
+// Which rows a period and a list of blocks pick, and rule 9, for any file, whether or not its
 // clock is set. Only proofs are here.
 import ./clock
 import ./focus { Focus, Period }
@@ -66,7 +66,7 @@ pub proof fn just_the_period_is_picked(
   }
 }
 
-// Rule 10: takes any row of the whole timeline that holds at some instant of the period. The
+// Rule 9: takes any row of the whole timeline that holds at some instant of the period. The
 // nearest picked row at or above it says the same of each listed block.
 pub proof fn picking_hides_nothing(
   trace: [u8],

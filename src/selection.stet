@@ -114,7 +114,7 @@ pub proof fn used_records_are_kept(records: [Found], count: Int, more: Int) {
   if count < more { used_records_are_kept(records, count, more - 1) }
 }
 
-// Rule 9: each intact record that isn't stale is used once, in the file's order, and no other is.
+// Rule 6: each intact record that isn't stale is used once, in the file's order, and no other is.
 pub proof fn just_the_stale_are_left_out(records: [Found], count: Int) {
   require 0 <= count <= records.size <= 1 << 48
   decreases count

@@ -83,7 +83,7 @@ proof fn times_ignore_damage(used: [Used], others: [Used], at: Int) {
   if at > 0 { times_ignore_damage(used, others, at - 1) }
 }
 
-// Rule 9: the rows' counts add up to the number of stale records, whatever rows are taken back.
+// Rule 8: the rows' counts add up to the number of stale records, whatever rows are taken back.
 pub proof fn every_stale_record_is_counted(trace: [u8], rows: [Row]) {
   require rules.are_rows_of(rows, trace)
 

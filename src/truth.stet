@@ -1,4 +1,4 @@
-// Rules 1 and 4, proved against what really happened on the track. Only proofs are here.
+// Rules 1, 3 and 4, proved against what really happened on the track. Only proofs are here.
 import ./continuity
 import ./model
 import ./record { Record }
@@ -109,7 +109,7 @@ pub proof fn a_row_tells_the_truth(trace: [u8], rows: [Row], i: Int, ride: [Fact
   }
 }
 
-// Takes any two rows of one boot, however far apart they are and whatever is between them.
+// Rule 3: takes any two rows of one boot, however far apart they are and whatever is between them.
 pub proof fn rows_follow_the_ride(
   trace: [u8],
   rows: [Row],
