@@ -6,13 +6,60 @@ import ./timeline { Point, Row, Time }
 
 fn with_tool(scene: fn()) { scenarios.run(main, autostart: false, scene) }
 
+// Gives the trace as a file, and then on standard input.
+fn expect_outcome(args: Str, trace: [u8], expected: CommandResult) {
+  with_tool(() => {
+    write_file("ride.trace", trace)
+    expect run_command("{args} ride.trace") == expected
+    expect run_command(args, input: trace) == expected
+  })
+}
+
+// Expects nothing to be printed, and the message to start with `words`.
+fn expect_refusal(args: Str, records: [Record], words: Str) {
+  with_tool(() => {
+    outcome = run_command(args, input: trace_of(records))
+    expect (outcome.exit_code, outcome.stdout) == (2, "")
+    expect outcome.stderr.starts_with("ridetrace: {words}")
+  })
+}
+
+// Exit code 1, when every fault has its row among what's printed.
+fn faults_marked(stdout: Str) -> CommandResult {
+  stderr = "ridetrace: the trace has gaps or damage, which the timeline marks\n"
+  CommandResult { exit_code: 1, stdout, stderr }
+}
+
+// Exit code 1 with a period or --stretches, which may leave a fault out.
+fn faults_elsewhere(stdout: Str) -> CommandResult {
+  stderr = "ridetrace: the trace has gaps or damage; print the whole timeline to see where\n"
+  CommandResult { exit_code: 1, stdout, stderr }
+}
+
+// These words are typed out here, and not taken from the code that prints them.
+const symbols = "# occupied   . clear   ? unknown   ~ uncertain time"
+
+const timeline_legend: Text =
+  "{symbols}\nEach row holds until the next. Times count from the first intact record."
+
+const stretches_legend =
+  "Times count from the first intact record. ~ marks an uncertain time or length."
+
+// The same two legends, with the clock set to end at `time`.
+fn timeline_legend_at(time: Str) -> Text {
+  "{symbols}\nEach row holds until the next. The last intact record is set to {time}."
+}
+
+fn stretches_legend_at(time: Str) -> Text {
+  "The last intact record is set to {time}. ~ marks an uncertain time or length."
+}
+
 fn short_trace() -> List<u8> {
   trace_of([snapshot(1, 65_000, 0b0001), change(2, 714, 2, :occupied)])
 }
 
-const short_timeline = """
-  # occupied   . clear   ? unknown   ~ uncertain time
-  Each row holds until the next. Times count from the first intact record.
+const short_timeline: Text = """
+  {timeline_legend}
 
          time  record  1 2 3 4
   0:00:00.000       1  # . . .  snapshot
@@ -32,21 +79,14 @@ test "a whole trace, from a file or standard input" with scenarios {
 
 test "a trace with a fault is still printed, and exits with 1" with scenarios {
   cut = "0:00:01.250       2  ? ? ? ?  the file is cut off in the record at offset 48\n"
-  with_tool(() => {
-    expect run_command("", input: concat([short_trace(), "RTC"])) == CommandResult {
-      exit_code: 1,
-      stdout: short_timeline + cut,
-      stderr: "ridetrace: the trace has gaps or damage, which the timeline marks\n",
-    }
-  })
+  expect_outcome("", concat([short_trace(), "RTC"]), faults_marked(short_timeline + cut))
 }
 
 // Expects the trace to exit with 1, and `words` to be all that its unknown rows say.
 fn expect_only_fault(trace: [u8], words: Str) {
   outcome = run_command("", input: trace)
   expect outcome.stdout.lines().filter_map(line => line.cut_text("? ? ? ?  ").1) == [words]
-  expect outcome.stderr == "ridetrace: the trace has gaps or damage, which the timeline marks\n"
-  expect outcome.exit_code == 1
+  expect outcome == faults_marked(outcome.stdout)
 }
 
 test "each way for a record not to follow the last exits with 1" with scenarios {
@@ -94,34 +134,27 @@ const ride: List<Record> = [
   change(26, 6005, 2, :clear),
 ]
 
-// Expects the trace to exit with 1, and `rows` to be all that's printed below the legend.
-fn expect_faulty_timeline(trace: [u8], rows: Str) {
-  legend = short_timeline.lines()[..2].join("\n")
-  with_tool(() => {
-    expect run_command("", input: trace) == CommandResult {
-      exit_code: 1,
-      stdout: "{legend}\n\n{rows}\n",
-      stderr: "ridetrace: the trace has gaps or damage, which the timeline marks\n",
-    }
-  })
-}
-
 test "an old snapshot at the end isn't the ride's final state" with scenarios {
   trace = trace_of(ride[..4] + [ride[0]])
-  rows = """
+  stdout = """
+    {timeline_legend}
+
            time  record  1 2 3 4
     0:00:00.000      20  # . . .  snapshot
     0:00:01.025      21  # # . .  block 2 occupied
     0:00:02.054      22  . # . .  block 1 clear
     0:00:03.107      23  . # . .  last intact record
     0:00:03.107      23  ? ? ? ?  1 late or repeated record at offset 96, left out
+
     """
-  expect_faulty_timeline(trace, rows)
+  expect_outcome("", trace, faults_marked(stdout))
 }
 
 test "a repeated record leaves the later times certain" with scenarios {
   trace = trace_of(ride[..2] + ride[1..])
-  rows = """
+  stdout = """
+    {timeline_legend}
+
            time  record  1 2 3 4
     0:00:00.000      20  # . . .  snapshot
     0:00:01.025      21  # # . .  block 2 occupied
@@ -130,13 +163,16 @@ test "a repeated record leaves the later times certain" with scenarios {
     0:00:04.101      24  . # # .  block 3 occupied
     0:00:05.988      26  . . # .  block 2 clear
     0:00:05.988      26  . . # .  last intact record
+
     """
-  expect_faulty_timeline(trace, rows)
+  expect_outcome("", trace, faults_marked(stdout))
 }
 
 test "a late record is called missing, and then left out" with scenarios {
   trace = trace_of(ride[..2] + [ride[3], ride[2]] + ride[4..])
-  rows = """
+  stdout = """
+    {timeline_legend}
+
            time  record  1 2 3 4
     0:00:00.000      20  # . . .  snapshot
     0:00:01.025      21  # # . .  block 2 occupied
@@ -146,13 +182,16 @@ test "a late record is called missing, and then left out" with scenarios {
     0:00:05.106      25  . # # .  snapshot
     0:00:05.988      26  . . # .  block 2 clear
     0:00:05.988      26  . . # .  last intact record
+
     """
-  expect_faulty_timeline(trace, rows)
+  expect_outcome("", trace, faults_marked(stdout))
 }
 
 test "if the halves are swapped, the older is left out" with scenarios {
   trace = concat([trace_of(ride[3..]), trace_of(ride[..4])[..82]])
-  rows = """
+  stdout = """
+    {timeline_legend}
+
            time  record  1 2 3 4
     0:00:00.000      23  . # . .  snapshot
     0:00:00.994      24  . # # .  block 3 occupied
@@ -160,8 +199,9 @@ test "if the halves are swapped, the older is left out" with scenarios {
     0:00:02.881      26  . . # .  last intact record
     0:00:02.881      26  ? ? ? ?  3 late or repeated records at offset 96, left out
     0:00:02.881      26  ? ? ? ?  the file is cut off in the record at offset 168
+
     """
-  expect_faulty_timeline(trace, rows)
+  expect_outcome("", trace, faults_marked(stdout))
 }
 
 test "a record that's repeated after a restart is no second restart" with scenarios {
@@ -171,7 +211,9 @@ test "a record that's repeated after a restart is no second restart" with scenar
     snapshot(2, 2821, 0b1100),
   ].map(written => Record { ..written, boot: 2 })
   trace = trace_of(ride[..4] + next_boot[..2] + [ride[3], next_boot[2]])
-  rows = """
+  stdout = """
+    {timeline_legend}
+
             time  record  1 2 3 4
      0:00:00.000      20  # . . .  snapshot
      0:00:01.025      21  # # . .  block 2 occupied
@@ -182,8 +224,9 @@ test "a record that's repeated after a restart is no second restart" with scenar
     ~0:00:04.645       1  ? ? ? ?  1 late or repeated record at offset 144, left out
     ~0:00:05.928       2  . . # #  snapshot
     ~0:00:05.928       2  . . # #  last intact record
+
     """
-  expect_faulty_timeline(trace, rows)
+  expect_outcome("", trace, faults_marked(stdout))
 }
 
 test "damage is listed in the file's order, and then the gap" with scenarios {
@@ -192,7 +235,9 @@ test "damage is listed in the file's order, and then the gap" with scenarios {
     "xxxxx",
     trace_of(ride[1..3] + [snapshot(90, 9001, 0b1000), change(91, 10_002, 1, :occupied)]),
   ])
-  rows = """
+  stdout = """
+    {timeline_legend}
+
             time  record  1 2 3 4
      0:00:00.000      20  # . . .  snapshot
      0:00:01.025      21  # # . .  block 2 occupied
@@ -204,14 +249,17 @@ test "damage is listed in the file's order, and then the gap" with scenarios {
     ~0:00:08.984      90  . . . #  snapshot
     ~0:00:09.985      91  # . . #  block 1 occupied
     ~0:00:09.985      91  # . . #  last intact record
+
     """
-  expect_faulty_timeline(trace, rows)
+  expect_outcome("", trace, faults_marked(stdout))
 }
 
 test "a stale record with another number of blocks brings no heading" with scenarios {
   wider = Record { ..snapshot(21, 773, 0b10_0001), block_count: 6 }
   trace = trace_of(ride[..4] + [wider] + ride[4..])
-  rows = """
+  stdout = """
+    {timeline_legend}
+
            time  record  1 2 3 4
     0:00:00.000      20  # . . .  snapshot
     0:00:01.025      21  # # . .  block 2 occupied
@@ -220,14 +268,17 @@ test "a stale record with another number of blocks brings no heading" with scena
     0:00:05.106      25  . # # .  snapshot
     0:00:05.988      26  . . # .  block 2 clear
     0:00:05.988      26  . . # .  last intact record
+
     """
-  expect_faulty_timeline(trace, rows)
+  expect_outcome("", trace, faults_marked(stdout))
 }
 
 test "the first record of an older boot looks like a restart" with scenarios {
   older = Record { ..snapshot(5, 533, 0b1000), boot: 0 }
   trace = trace_of(ride[..4] + [older] + ride[4..])
-  rows = """
+  stdout = """
+    {timeline_legend}
+
             time  record  1 2 3 4
      0:00:00.000      20  # . . .  snapshot
      0:00:01.025      21  # # . .  block 2 occupied
@@ -238,8 +289,9 @@ test "the first record of an older boot looks like a restart" with scenarios {
     ~0:00:08.763      25  . # # .  snapshot
     ~0:00:09.645      26  . . # .  block 2 clear
     ~0:00:09.645      26  . . # .  last intact record
+
     """
-  expect_faulty_timeline(trace, rows)
+  expect_outcome("", trace, faults_marked(stdout))
 }
 
 test "a trace that starts without a snapshot has no fault" with scenarios {
@@ -292,25 +344,6 @@ const enlarged: List<Record> = ride[..2]
     snapshot(5, 4624, 0b1_0000),
   ].map(written => Record { ..written, boot: 2, block_count: 12 })
 
-const timeline_legend: Text = short_timeline.lines()[..2].join("\n")
-
-fn expect_outcome(args: Str, trace: [u8], expected: CommandResult) {
-  with_tool(() => {
-    write_file("ride.trace", trace)
-    expect run_command("{args} ride.trace") == expected
-    expect run_command(args, input: trace) == expected
-  })
-}
-
-// Expects nothing to be printed, and the message to start with `words`.
-fn expect_refusal(args: Str, records: [Record], words: Str) {
-  with_tool(() => {
-    outcome = run_command(args, input: trace_of(records))
-    expect (outcome.exit_code, outcome.stdout) == (2, "")
-    expect outcome.stderr.starts_with("ridetrace: {words}")
-  })
-}
-
 test "--blocks drops the other blocks' columns and changes" with scenarios {
   stdout = """
     {timeline_legend}
@@ -340,8 +373,7 @@ test "a listed block is unknown in the rows that lack it" with scenarios {
     ~0:00:06.662       5  #  last intact record
 
     """
-  stderr = "ridetrace: the trace has gaps or damage, which the timeline marks\n"
-  expect_outcome("--blocks 5", trace_of(enlarged), CommandResult { exit_code: 1, stdout, stderr })
+  expect_outcome("--blocks 5", trace_of(enlarged), faults_marked(stdout))
 }
 
 test "a malformed list or a backward range is refused" with scenarios {
@@ -351,12 +383,6 @@ test "a malformed list or a backward range is refused" with scenarios {
 test "a block that no row has is refused" with scenarios {
   args = each("--blocks 3-5", "--stretches --blocks 3-5")
   expect_refusal(args, two_trains, "--blocks lists block 5, which the trace doesn't have")
-}
-
-// With a period or --stretches, a fault may not be among what's printed.
-fn faulty(stdout: Str) -> CommandResult {
-  stderr = "ridetrace: the trace has gaps or damage; print the whole timeline to see where\n"
-  CommandResult { exit_code: 1, stdout, stderr }
 }
 
 test "a period has both its ends, and a row on either side" with scenarios {
@@ -392,7 +418,7 @@ test "the rows on either side are among those that --blocks leaves" with scenari
     0:00:07.170      27  . # #  block 4 occupied
 
     """
-  expect_outcome("--blocks 4,2-3,2 --from 0:00:03 --to 0:00:06", trace, faulty(stdout))
+  expect_outcome("--blocks 4,2-3,2 --from 0:00:03 --to 0:00:06", trace, faults_elsewhere(stdout))
 }
 
 test "a period that prints an uncertain time gets a warning" with scenarios {
@@ -410,7 +436,7 @@ test "a period that prints an uncertain time gets a warning" with scenarios {
     ~0:00:04.360       3   #  .  block 12 clear
 
     """
-  expect_outcome("--blocks 12,2 --to 0:00:03", trace_of(enlarged), faulty(stdout))
+  expect_outcome("--blocks 12,2 --to 0:00:03", trace_of(enlarged), faults_elsewhere(stdout))
 }
 
 test "a fault beyond the period exits with 1, but brings no warning or wider column"
@@ -423,7 +449,7 @@ test "a fault beyond the period exits with 1, but brings no warning or wider col
     0:00:01.025      21  # # . .  block 2 occupied
 
     """
-  expect_outcome("--from 0:00:01 --to 0:00:01", trace_of(enlarged), faulty(stdout))
+  expect_outcome("--from 0:00:01 --to 0:00:01", trace_of(enlarged), faults_elsewhere(stdout))
 }
 
 test "a period may start at the last row, and its warning is from the whole timeline"
@@ -437,7 +463,7 @@ test "a period may start at the last row, and its warning is from the whole time
     ~0:00:06.662       5  .  last intact record
 
     """
-  expect_outcome("--blocks 9 --from 0:00:06.662", trace_of(enlarged), faulty(stdout))
+  expect_outcome("--blocks 9 --from 0:00:06.662", trace_of(enlarged), faults_elsewhere(stdout))
 }
 
 test "a period that's malformed, backward or too late is refused" with scenarios {
@@ -454,9 +480,6 @@ test "the last row's time keeps its mark in a refusal" with scenarios {
   words = "--from is after the last row, which is at ~0:00:06.662\n"
   expect_refusal("--from 0:00:06.663", enlarged, words)
 }
-
-const stretches_legend =
-  "Times count from the first intact record. ~ marks an uncertain time or length."
 
 test "--stretches lists each block's stretches in order" with scenarios {
   stdout = """
@@ -508,7 +531,7 @@ test "a length is only uncertain if time was lost within it" with scenarios {
         2  ~0:00:10.777  ~0:00:11.802  occupied   0:00:01.025 or more
 
     """
-  expect_outcome("--stretches --blocks 2", trace, faulty(stdout))
+  expect_outcome("--stretches --blocks 2", trace, faults_elsewhere(stdout))
 }
 
 test "a stretch that touches the period at one instant is listed whole" with scenarios {
@@ -522,7 +545,7 @@ test "a stretch that touches the period at one instant is listed whole" with sce
 
     """
   args = "--stretches --blocks 2-3 --from 0:00:04.101 --to 0:00:05"
-  expect_outcome(args, concat([trace_of(two_trains), "RTS"]), faulty(stdout))
+  expect_outcome(args, concat([trace_of(two_trains), "RTS"]), faults_elsewhere(stdout))
 }
 
 test "a stretch is unknown where the block is lacking, and its end can bring the warning"
@@ -535,7 +558,8 @@ test "a stretch is unknown where the block is lacking, and its end can bring the
        12  0:00:00.000  ~0:00:02.314  unknown   ~0:00:02.314
 
     """
-  expect_outcome("--stretches --blocks 12 --to 0:00:01", trace_of(enlarged), faulty(stdout))
+  args = "--stretches --blocks 12 --to 0:00:01"
+  expect_outcome(args, trace_of(enlarged), faults_elsewhere(stdout))
 }
 
 // It lasts 9.2 seconds.
@@ -564,8 +588,7 @@ const patchy: List<Record> = [
 
 test "--ends-at moves every time, and the column fits them" with scenarios {
   stdout = """
-    # occupied   . clear   ? unknown   ~ uncertain time
-    Each row holds until the next. The last intact record is set to 10:00:04.000.
+    {timeline_legend_at("10:00:04.000")}
 
             time  record  1 2 3 4
      9:59:54.800      20  # . . .  snapshot
@@ -582,8 +605,7 @@ test "--ends-at moves every time, and the column fits them" with scenarios {
 
 test "clock times run past 24 hours, and a stale record doesn't set them" with scenarios {
   stdout = """
-    # occupied   . clear   ? unknown   ~ uncertain time
-    Each row holds until the next. The last intact record is set to 24:00:02.500.
+    {timeline_legend_at("24:00:02.500")}
 
             time  record  1 2 3 4
     23:59:21.300      40  # . . .  snapshot
@@ -596,15 +618,13 @@ test "clock times run past 24 hours, and a stale record doesn't set them" with s
     24:00:02.500      65  ? ? ? ?  1 late or repeated record at offset 168, left out
 
     """
-  stderr = "ridetrace: the trace has gaps or damage, which the timeline marks\n"
   args = "--ends-at 24:00:02.500"
-  expect_outcome(args, trace_of(patchy), CommandResult { exit_code: 1, stdout, stderr })
+  expect_outcome(args, trace_of(patchy), faults_marked(stdout))
 }
 
 test "the clock is set from the whole trace, and a period is in clock times" with scenarios {
   stdout = """
-    # occupied   . clear   ? unknown   ~ uncertain time
-    Each row holds until the next. The last intact record is set to 14:32:10.000.
+    {timeline_legend_at("14:32:10.000")}
 
             time  record  1 3
     14:32:00.800      20  # .  snapshot
@@ -618,7 +638,7 @@ test "the clock is set from the whole trace, and a period is in clock times" wit
 
 test "stretches have clock times, and a period may start before the first row" with scenarios {
   stdout = """
-    The last intact record is set to 9:15:00.000. ~ marks an uncertain time or length.
+    {stretches_legend_at("9:15:00.000")}
 
     block         from           to  state          length
         2  9:14:18.800  9:14:20.065  clear     0:00:01.265 or more
@@ -627,13 +647,12 @@ test "stretches have clock times, and a period may start before the first row" w
 
     """
   args = "--ends-at 09:15:00 --stretches --blocks 2 --from 9:00:00 --to 9:14:30"
-  expect_outcome(args, trace_of(patchy), faulty(stdout))
+  expect_outcome(args, trace_of(patchy), faults_elsewhere(stdout))
 }
 
 test "the earliest time to end at leaves the first row at zero" with scenarios {
   stdout = """
-    # occupied   . clear   ? unknown   ~ uncertain time
-    Each row holds until the next. The last intact record is set to 0:00:09.200.
+    {timeline_legend_at("0:00:09.200")}
 
            time  record  2
     0:00:00.000      20  .  snapshot
@@ -678,8 +697,7 @@ test "a period that misses the moved times is refused, after any block" with sce
 
 test "a period may end at the first row" with scenarios {
   stdout = """
-    # occupied   . clear   ? unknown   ~ uncertain time
-    Each row holds until the next. The last intact record is set to 10:00:04.000.
+    {timeline_legend_at("10:00:04.000")}
 
            time  record  1 2 3 4
     9:59:54.800      20  # . . .  snapshot
@@ -692,8 +710,7 @@ test "a period may end at the first row" with scenarios {
 
 test "a clock time that's counted back across a restart is uncertain" with scenarios {
   stdout = """
-    # occupied   . clear   ? unknown   ~ uncertain time
-    Each row holds until the next. The last intact record is set to 14:00:06.662.
+    {timeline_legend_at("14:00:06.662")}
 
              time  record  5
     ~14:00:00.000      20  ?  snapshot
@@ -705,14 +722,13 @@ test "a clock time that's counted back across a restart is uncertain" with scena
     ~14:00:06.662       5  #  last intact record
 
     """
-  stderr = "ridetrace: the trace has gaps or damage, which the timeline marks\n"
   args = "--ends-at 14:00:06.662 --blocks 5"
-  expect_outcome(args, trace_of(enlarged), CommandResult { exit_code: 1, stdout, stderr })
+  expect_outcome(args, trace_of(enlarged), faults_marked(stdout))
 }
 
 test "time lost after the period brings a warning, and leaves lengths exact" with scenarios {
   stdout = """
-    The last intact record is set to 14:00:06.662. ~ marks an uncertain time or length.
+    {stretches_legend_at("14:00:06.662")}
     All times are uncertain, so this may not be the period you asked for.
 
     block           from             to  state          length
@@ -720,7 +736,7 @@ test "time lost after the period brings a warning, and leaves lengths exact" wit
 
     """
   args = "--ends-at 14:00:06.662 --stretches --blocks 2 --to 14:00:01"
-  expect_outcome(args, trace_of(enlarged), faulty(stdout))
+  expect_outcome(args, trace_of(enlarged), faults_elsewhere(stdout))
 }
 
 test "the first row's time keeps its mark in a refusal" with scenarios {
@@ -745,8 +761,7 @@ const late_warning = "The trace's end is damaged or cut off, so all times may be
 
 test "a damaged end brings a warning, even if its row is outside the period" with scenarios {
   stdout = """
-    # occupied   . clear   ? unknown   ~ uncertain time
-    Each row holds until the next. The last intact record is set to 14:22:40.000.
+    {timeline_legend_at("14:22:40.000")}
     {late_warning}
 
             time  record  1 2 3 4
@@ -755,7 +770,7 @@ test "a damaged end brings a warning, even if its row is outside the period" wit
 
     """
   args = "--ends-at 14:22:40 --from 14:22:36 --to 14:22:37"
-  expect_outcome(args, with_blank_end(), faulty(stdout))
+  expect_outcome(args, with_blank_end(), faults_elsewhere(stdout))
 }
 
 test "a refusal that gives a clock time warns of a damaged end too" with scenarios {
@@ -770,7 +785,7 @@ test "a refusal that gives a clock time warns of a damaged end too" with scenari
 
 test "a stale record alone doesn't damage the end" with scenarios {
   stdout = """
-    The last intact record is set to 24:00:05.000. ~ marks an uncertain time or length.
+    {stretches_legend_at("24:00:05.000")}
 
     block          from            to  state          length
         3  23:59:56.306  24:00:02.440  clear     0:00:06.134 or more
@@ -779,7 +794,7 @@ test "a stale record alone doesn't damage the end" with scenarios {
 
     """
   args = "--stretches --blocks 3 --ends-at 24:00:05 --from 0:00:05.001"
-  expect_outcome(args, trace_of(short_ride + [short_ride[2]]), faulty(stdout))
+  expect_outcome(args, trace_of(short_ride + [short_ride[2]]), faults_elsewhere(stdout))
 }
 
 // What a file has in place of a record that the controller wrote at the end of the ride.
@@ -830,8 +845,7 @@ test "only a refusal that gives a clock time warns of a damaged end" with scenar
 
 test "a period on an earlier day brings a warning" with scenarios {
   stdout = """
-    # occupied   . clear   ? unknown   ~ uncertain time
-    Each row holds until the next. The last intact record is set to 24:00:05.000.
+    {timeline_legend_at("24:00:05.000")}
     0:00:01.000 comes again at 24:00:01.000, so this may not be the day you asked for.
 
             time  record  1 2 3 4
@@ -911,8 +925,7 @@ const long_gap: List<Record> =
 
 test "once the clock is set, a gap's row points at the earlier times" with scenarios {
   stdout = """
-    # occupied   . clear   ? unknown   ~ uncertain time
-    Each row holds until the next. The last intact record is set to 14:22:40.000.
+    {timeline_legend_at("14:22:40.000")}
 
              time  record  1 2 3 4
     ~14:22:33.851      20  # . . .  snapshot
@@ -923,12 +936,7 @@ test "once the clock is set, a gap's row points at the earlier times" with scena
     ~14:22:40.000      71  . . # #  last intact record
 
     """
-  stderr = "ridetrace: the trace has gaps or damage, which the timeline marks\n"
-  expect_outcome("--ends-at 14:22:40", trace_of(long_gap), CommandResult {
-    exit_code: 1,
-    stdout,
-    stderr,
-  })
+  expect_outcome("--ends-at 14:22:40", trace_of(long_gap), faults_marked(stdout))
 }
 
 test "time that's lost from the end isn't listed as no time" with scenarios {
@@ -941,7 +949,7 @@ test "time that's lost from the end isn't listed as no time" with scenarios {
         2  0:00:05.127  0:00:05.127  unknown   0:00:00.000 or more
 
     """
-  expect_outcome("--stretches --blocks 2", with_blank_end(), faulty(stdout))
+  expect_outcome("--stretches --blocks 2", with_blank_end(), faults_elsewhere(stdout))
 }
 
 test "stray bytes at the start and a cut each leave a length open" with scenarios {
@@ -960,13 +968,13 @@ test "stray bytes at the start and a cut each leave a length open" with scenario
         3  0:00:06.148  0:00:06.148  unknown   0:00:00.000 or more
 
     """
-  expect_outcome("--stretches --blocks 2-3", trace, faulty(stdout))
+  expect_outcome("--stretches --blocks 2-3", trace, faults_elsewhere(stdout))
 }
 
 test "all three warnings come in order, and only the last unknown length is open" with scenarios {
   trace = trace_of(long_gap) + trace_of([short_ride[7]])[..9]
   stdout = """
-    The last intact record is set to 48:00:05.000. ~ marks an uncertain time or length.
+    {stretches_legend_at("48:00:05.000")}
     All times are uncertain, so this may not be the period you asked for.
     {late_warning}
     0:00:05.000 comes again at 48:00:05.000, so this may not be the day you asked for.
@@ -978,5 +986,6 @@ test "all three warnings come in order, and only the last unknown length is open
         3  ~48:00:05.000  ~48:00:05.000  unknown    0:00:00.000 or more
 
     """
-  expect_outcome("--stretches --blocks 3 --ends-at 48:00:05 --from 0:00:05", trace, faulty(stdout))
+  args = "--stretches --blocks 3 --ends-at 48:00:05 --from 0:00:05"
+  expect_outcome(args, trace, faults_elsewhere(stdout))
 }
