@@ -562,16 +562,16 @@ test "a stretch is unknown where the block is lacking, and its end can bring the
   expect_outcome(args, trace_of(enlarged), faults_elsewhere(stdout))
 }
 
-// It lasts 9.2 seconds.
+// A train moves from block 1 to block 3, with a snapshot between its moves. It lasts 8.694 seconds.
 const one_train: List<Record> = [
-  snapshot(20, 1047, 0b0001),
-  change(21, 2322, 2, :occupied),
-  snapshot(22, 3847, 0b0011),
-  change(23, 4866, 1, :clear),
-  snapshot(24, 6416, 0b0010),
-  change(25, 7701, 3, :occupied),
-  change(26, 8982, 2, :clear),
-  snapshot(27, 10_247, 0b0100),
+  snapshot(20, 17, 0b0001),
+  change(21, 1042, 2, :occupied),
+  snapshot(22, 2817, 0b0011),
+  change(23, 3584, 1, :clear),
+  snapshot(24, 5144, 0b0010),
+  change(25, 6151, 3, :occupied),
+  change(26, 7190, 2, :clear),
+  snapshot(27, 8711, 0b0100),
 ]
 
 // The gap is too short to hide a rollover, and the last record is a repeat.
@@ -591,11 +591,11 @@ test "--ends-at moves every time, and the column fits them" with scenarios {
     {timeline_legend_at("10:00:04.000")}
 
             time  record  1 2 3 4
-     9:59:54.800      20  # . . .  snapshot
-     9:59:56.075      21  # # . .  block 2 occupied
-     9:59:58.619      23  . # . .  block 1 clear
-    10:00:01.454      25  . # # .  block 3 occupied
-    10:00:02.735      26  . . # .  block 2 clear
+     9:59:55.306      20  # . . .  snapshot
+     9:59:56.331      21  # # . .  block 2 occupied
+     9:59:58.873      23  . # . .  block 1 clear
+    10:00:01.440      25  . # # .  block 3 occupied
+    10:00:02.479      26  . . # .  block 2 clear
     10:00:04.000      27  . . # .  last intact record
 
     """
@@ -627,9 +627,9 @@ test "the clock is set from the whole trace, and a period is in clock times" wit
     {timeline_legend_at("14:32:10.000")}
 
             time  record  1 3
-    14:32:00.800      20  # .  snapshot
-    14:32:04.619      23  . .  block 1 clear
-    14:32:07.454      25  . #  block 3 occupied
+    14:32:01.306      20  # .  snapshot
+    14:32:04.873      23  . .  block 1 clear
+    14:32:07.440      25  . #  block 3 occupied
 
     """
   args = "--ends-at 14:32:10 --blocks 1,3 --from 14:32:04 --to 14:32:05"
@@ -652,43 +652,42 @@ test "stretches have clock times, and a period may start before the first row" w
 
 test "the earliest time to end at leaves the first row at zero" with scenarios {
   stdout = """
-    {timeline_legend_at("0:00:09.200")}
+    {timeline_legend_at("0:00:08.694")}
 
            time  record  2
     0:00:00.000      20  .  snapshot
-    0:00:01.275      21  #  block 2 occupied
-    0:00:07.935      26  .  block 2 clear
-    0:00:09.200      27  .  last intact record
+    0:00:01.025      21  #  block 2 occupied
+    0:00:07.173      26  .  block 2 clear
+    0:00:08.694      27  .  last intact record
 
     """
-  args = "--ends-at 0:00:09.200 --blocks 2"
+  args = "--ends-at 0:00:08.694 --blocks 2"
   expect_outcome(args, trace_of(one_train), CommandResult { stdout })
 }
 
-const too_early = "--ends-at would put the first row before 0:00:00.000, so it has to be"
-const or_later = "or later; if the trace ran past midnight, give"
-
-test "a time to end at that's malformed or too early is refused first" with scenarios {
-  (args, words) = each(
-    ("--ends-at 14:32", "--ends-at has to be a time"),
-    ("--blocks 0 --from 5 --ends-at 14:32", "--ends-at has to be a time"),
-    ("--ends-at 0:00:09.199", "{too_early} 0:00:09.200 {or_later} 24:00:09.199\n"),
-    (
-      "--blocks 5 --from 1:00:00 --ends-at 0:00:00",
-      "{too_early} 0:00:09.200 {or_later} 24:00:00.000\n",
-    ),
-  )
-  expect_refusal(args, one_train, words)
+test "a time to end at that's malformed is refused first" with scenarios {
+  args = each("--ends-at 14:32", "--blocks 0 --from 5 --ends-at 14:32")
+  expect_refusal(args, one_train, "--ends-at has to be a time")
 }
 
-test "the earliest time to end at has no mark, so that it can be given back" with scenarios {
-  expect_refusal("--ends-at 0:00:06", enlarged, "{too_early} 0:00:06.662 {or_later} 24:00:06.000\n")
+test "a time to end at that's too early is refused, and offered on the next day" with scenarios {
+  (args, records, earliest, next_day) = each(
+    ("--ends-at 0:00:05", one_train, "0:00:08.694", "24:00:05.000"),
+    ("--ends-at 0:00:08.693", one_train, "0:00:08.694", "24:00:08.693"),
+    // It's named before the other options that don't fit the trace.
+    ("--blocks 5 --from 1:00:00 --ends-at 0:00:00", one_train, "0:00:08.694", "24:00:00.000"),
+    // This ride's end is uncertain, but the times have no mark, so that they can be given back.
+    ("--ends-at 0:00:06", enlarged, "0:00:06.662", "24:00:06.000"),
+  )
+  reason =
+    "--ends-at would put the first row before 0:00:00.000, so it has to be {earliest} or later"
+  expect_refusal(args, records, "{reason}; if the trace ran past midnight, give {next_day}\n")
 }
 
 test "a period that misses the moved times is refused, after any block" with scenarios {
   (args, words) = each(
-    ("--to 0:00:05", "--to is before the first row, which is at 14:32:00.800\n"),
-    ("--stretches --to 14:32:00.799", "--to is before the first row, which is at 14:32:00.800\n"),
+    ("--to 0:00:05", "--to is before the first row, which is at 14:32:01.306\n"),
+    ("--stretches --to 14:32:01.305", "--to is before the first row, which is at 14:32:01.306\n"),
     ("--from 14:32:10.001", "--from is after the last row, which is at 14:32:10.000\n"),
     ("--to 0:00:05 --blocks 5", "--blocks lists block 5"),
   )
@@ -700,11 +699,11 @@ test "a period may end at the first row" with scenarios {
     {timeline_legend_at("10:00:04.000")}
 
            time  record  1 2 3 4
-    9:59:54.800      20  # . . .  snapshot
-    9:59:56.075      21  # # . .  block 2 occupied
+    9:59:55.306      20  # . . .  snapshot
+    9:59:56.331      21  # # . .  block 2 occupied
 
     """
-  args = "--ends-at 10:00:04 --to 9:59:54.800"
+  args = "--ends-at 10:00:04 --to 9:59:55.306"
   expect_outcome(args, trace_of(one_train), CommandResult { stdout })
 }
 
@@ -744,18 +743,8 @@ test "the first row's time keeps its mark in a refusal" with scenarios {
   expect_refusal("--ends-at 14:00:06.662 --to 13:59:00", enlarged, words)
 }
 
-// It lasts 8.694 seconds.
-const short_ride: List<Record> = ride[..2] + [
-  snapshot(22, 2817, 0b0011),
-  change(23, 3584, 1, :clear),
-  snapshot(24, 5144, 0b0010),
-  change(25, 6151, 3, :occupied),
-  change(26, 7190, 2, :clear),
-  snapshot(27, 8711, 0b0100),
-]
-
 // Its last three records, and their 3.567 seconds, are lost.
-fn with_blank_end() -> List<u8> { trace_of(short_ride[..5]) + List.filled(72, u8(0)) }
+fn with_blank_end() -> List<u8> { trace_of(one_train[..5]) + List.filled(72, u8(0)) }
 
 const late_warning = "The trace's end is damaged or cut off, so all times may be too late."
 
@@ -794,7 +783,7 @@ test "a stale record alone doesn't damage the end" with scenarios {
 
     """
   args = "--stretches --blocks 3 --ends-at 24:00:05 --from 0:00:05.001"
-  expect_outcome(args, trace_of(short_ride + [short_ride[2]]), faults_elsewhere(stdout))
+  expect_outcome(args, trace_of(one_train + [one_train[2]]), faults_elsewhere(stdout))
 }
 
 // What a file has in place of a record that the controller wrote at the end of the ride.
@@ -810,12 +799,12 @@ test "a clock time is never given without a warning if the end was spoiled" (
   to: Second?,
   picks: (Bool, Bool),
 ) with scenarios {
-  var trace = trace_of(short_ride)
+  var trace = trace_of(one_train)
   for remains in ending {
     match remains {
       :blank => trace.grow_by(24, 0)
       :first_bytes(size) => trace.extend(trace_of([snapshot(28, 9000, 0b0100)])[..size])
-      :older_record => trace.extend(trace_of([short_ride[2]]))
+      :older_record => trace.extend(trace_of([one_train[2]]))
     }
   }
 
@@ -858,12 +847,7 @@ test "a period on an earlier day brings a warning" with scenarios {
 
     """
   args = "--ends-at 24:00:05 --from 0:00:01"
-  expect_outcome(args, trace_of(short_ride), CommandResult { stdout })
-}
-
-test "a time to end at that's too early is offered on the next day" with scenarios {
-  words = "{too_early} 0:00:08.694 {or_later} 24:00:05.000\n"
-  expect_refusal("--ends-at 0:00:05", short_ride, words)
+  expect_outcome(args, trace_of(one_train), CommandResult { stdout })
 }
 
 const day = 24 * 60 * 60 * 1000
@@ -921,7 +905,7 @@ test "a period is on the last day that has its time, or the page says which day 
 }
 
 const long_gap: List<Record> =
-  short_ride[..2] + [snapshot(70, 5127, 0b0100), change(71, 6166, 4, :occupied)]
+  one_train[..2] + [snapshot(70, 5127, 0b0100), change(71, 6166, 4, :occupied)]
 
 test "once the clock is set, a gap's row points at the earlier times" with scenarios {
   stdout = """
@@ -953,7 +937,7 @@ test "time that's lost from the end isn't listed as no time" with scenarios {
 }
 
 test "stray bytes at the start and a cut each leave a length open" with scenarios {
-  trace = concat(["noise", trace_of(short_ride[1..])[..154]])
+  trace = concat(["noise", trace_of(one_train[1..])[..154]])
   stdout = """
     {stretches_legend}
 
@@ -972,7 +956,7 @@ test "stray bytes at the start and a cut each leave a length open" with scenario
 }
 
 test "all three warnings come in order, and only the last unknown length is open" with scenarios {
-  trace = trace_of(long_gap) + trace_of([short_ride[7]])[..9]
+  trace = trace_of(long_gap) + trace_of([one_train[7]])[..9]
   stdout = """
     {stretches_legend_at("48:00:05.000")}
     All times are uncertain, so this may not be the period you asked for.
