@@ -1,58 +1,13 @@
 // These tests run the real main on a simulated machine.
 import server/scenarios { CommandResult, run_command, start_command, write_file }
+import ./command/harness {
+  expect_outcome, expect_refusal, faults_elsewhere, faults_marked, late_warning, stretches_legend,
+  stretches_legend_at, timeline_legend, timeline_legend_at, with_tool,
+}
+import ./command/rides { enlarged, long_gap, one_train, patchy, ride, two_trains, with_blank_end }
 import ./controller { change, snapshot, trace_of }
 import ./record { Record }
 import ./timeline { Point, Row, Time }
-
-fn with_tool(scene: fn()) { scenarios.run(main, autostart: false, scene) }
-
-// Gives the trace as a file, and then on standard input.
-fn expect_outcome(args: Str, trace: [u8], expected: CommandResult) {
-  with_tool(() => {
-    write_file("ride.trace", trace)
-    expect run_command("{args} ride.trace") == expected
-    expect run_command(args, input: trace) == expected
-  })
-}
-
-// Expects nothing to be printed, and the message to start with `words`.
-fn expect_refusal(args: Str, records: [Record], words: Str) {
-  with_tool(() => {
-    outcome = run_command(args, input: trace_of(records))
-    expect (outcome.exit_code, outcome.stdout) == (2, "")
-    expect outcome.stderr.starts_with("ridetrace: {words}")
-  })
-}
-
-// Exit code 1, when every fault has its row among what's printed.
-fn faults_marked(stdout: Str) -> CommandResult {
-  stderr = "ridetrace: the trace has gaps or damage, which the timeline marks\n"
-  CommandResult { exit_code: 1, stdout, stderr }
-}
-
-// Exit code 1 with a period or --stretches, which may leave a fault out.
-fn faults_elsewhere(stdout: Str) -> CommandResult {
-  stderr = "ridetrace: the trace has gaps or damage; print the whole timeline to see where\n"
-  CommandResult { exit_code: 1, stdout, stderr }
-}
-
-// These words are typed out here, and not taken from the code that prints them.
-const symbols = "# occupied   . clear   ? unknown   ~ uncertain time"
-
-const timeline_legend: Text =
-  "{symbols}\nEach row holds until the next. Times count from the first intact record."
-
-const stretches_legend =
-  "Times count from the first intact record. ~ marks an uncertain time or length."
-
-// The same two legends, with the clock set to end at `time`.
-fn timeline_legend_at(time: Str) -> Text {
-  "{symbols}\nEach row holds until the next. The last intact record is set to {time}."
-}
-
-fn stretches_legend_at(time: Str) -> Text {
-  "The last intact record is set to {time}. ~ marks an uncertain time or length."
-}
 
 fn short_trace() -> List<u8> {
   trace_of([snapshot(1, 65_000, 0b0001), change(2, 714, 2, :occupied)])
@@ -122,17 +77,6 @@ test "unreadable bytes exit with 1, wherever they are" with scenarios {
     )
   })
 }
-
-// A train moves from block 1 to block 3.
-const ride: List<Record> = [
-  snapshot(20, 17, 0b0001),
-  change(21, 1042, 2, :occupied),
-  change(22, 2071, 1, :clear),
-  snapshot(23, 3124, 0b0010),
-  change(24, 4118, 3, :occupied),
-  snapshot(25, 5123, 0b0110),
-  change(26, 6005, 2, :clear),
-]
 
 test "an old snapshot at the end isn't the ride's final state" with scenarios {
   trace = trace_of(ride[..4] + [ride[0]])
@@ -323,26 +267,6 @@ test "a reader that goes away ends the tool with 141" with scenarios {
     expect process.wait_for_exit(1m) == 141
   })
 }
-
-// Two trains, on four blocks.
-const two_trains: List<Record> = ride[..5] + [
-  change(25, 5125, 2, :clear),
-  change(26, 6144, 1, :occupied),
-  change(27, 7187, 4, :occupied),
-  change(28, 8212, 3, :clear),
-  snapshot(29, 9217, 0b1001),
-]
-
-// The controller restarts, with twelve blocks in place of four.
-const enlarged: List<Record> = ride[..2]
-  + [snapshot(22, 2055, 0b0011)]
-  + [
-    snapshot(1, 276, 0b1000_0000_0010),
-    change(2, 1299, 5, :occupied),
-    change(3, 2322, 12, :clear),
-    change(4, 3589, 2, :clear),
-    snapshot(5, 4624, 0b1_0000),
-  ].map(written => Record { ..written, boot: 2, block_count: 12 })
 
 test "--blocks drops the other blocks' columns and changes" with scenarios {
   stdout = """
@@ -562,30 +486,6 @@ test "a stretch is unknown where the block is lacking, and its end can bring the
   expect_outcome(args, trace_of(enlarged), faults_elsewhere(stdout))
 }
 
-// A train moves from block 1 to block 3, with a snapshot between its moves. It lasts 8.694 seconds.
-const one_train: List<Record> = [
-  snapshot(20, 17, 0b0001),
-  change(21, 1042, 2, :occupied),
-  snapshot(22, 2817, 0b0011),
-  change(23, 3584, 1, :clear),
-  snapshot(24, 5144, 0b0010),
-  change(25, 6151, 3, :occupied),
-  change(26, 7190, 2, :clear),
-  snapshot(27, 8711, 0b0100),
-]
-
-// The gap is too short to hide a rollover, and the last record is a repeat.
-const patchy: List<Record> = [
-  snapshot(40, 28_692, 0b0001),
-  change(41, 29_957, 2, :occupied),
-  snapshot(42, 31_254, 0b0011),
-  snapshot(62, 515, 0b0100),
-  change(63, 1812, 4, :occupied),
-  change(64, 3091, 3, :clear),
-  snapshot(65, 4356, 0b1000),
-  snapshot(62, 515, 0b0100),
-]
-
 test "--ends-at moves every time, and the column fits them" with scenarios {
   stdout = """
     {timeline_legend_at("10:00:04.000")}
@@ -743,11 +643,6 @@ test "the first row's time keeps its mark in a refusal" with scenarios {
   expect_refusal("--ends-at 14:00:06.662 --to 13:59:00", enlarged, words)
 }
 
-// Its last three records, and their 3.567 seconds, are lost.
-fn with_blank_end() -> List<u8> { trace_of(one_train[..5]) + List.filled(72, u8(0)) }
-
-const late_warning = "The trace's end is damaged or cut off, so all times may be too late."
-
 test "a damaged end brings a warning, even if its row is outside the period" with scenarios {
   stdout = """
     {timeline_legend_at("14:22:40.000")}
@@ -903,9 +798,6 @@ test "a period is on the last day that has its time, or the page says which day 
   expect latest % day == time % day and latest <= ends_at < latest + day
   expect offered != time
 }
-
-const long_gap: List<Record> =
-  one_train[..2] + [snapshot(70, 5127, 0b0100), change(71, 6166, 4, :occupied)]
 
 test "once the clock is set, a gap's row points at the earlier times" with scenarios {
   stdout = """
