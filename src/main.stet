@@ -72,7 +72,7 @@ fn refusal_text(refusal: Refusal) -> LogLine {
   }
 }
 
-fn too_early_text(refusal: clock.TooEarly) -> LogLine {
+pub fn too_early_text(refusal: clock.TooEarly) -> LogLine {
   earliest = system.unquoted_line(report.ms_text(refusal.earliest_ms))
   later_day = system.unquoted_line(report.ms_text(refusal.later_day_ms))
   advice: LogLine = "if the trace ran past midnight, give {later_day}"

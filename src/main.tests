@@ -7,7 +7,6 @@ import ./command/harness {
 import ./command/rides { enlarged, long_gap, one_train, patchy, ride, two_trains, with_blank_end }
 import ./controller { change, snapshot, trace_of }
 import ./record { Record }
-import ./timeline { Point, Row, Time }
 
 fn short_trace() -> List<u8> {
   trace_of([snapshot(1, 65_000, 0b0001), change(2, 714, 2, :occupied)])
@@ -743,60 +742,6 @@ test "a period on an earlier day brings a warning" with scenarios {
     """
   args = "--ends-at 24:00:05 --from 0:00:01"
   expect_outcome(args, trace_of(one_train), CommandResult { stdout })
-}
-
-const day = 24 * 60 * 60 * 1000
-
-// Whole days and a few milliseconds are likely, so times often tie or only just miss.
-data Days { days: u8, ms: TimeOfDay }
-type TimeOfDay = Int where 0 <= it < day
-
-fn Days.total(self) -> Int { Int(@days) * day + @ms }
-
-// A quiet ride has just these two rows, however long it is.
-fn quiet_rows(length: Int) -> List<Row> {
-  start = Point { time: Time { ms: 0, is_uncertain: false }, sequence: 1, block_count: 1 }
-  end = Point { ..start, time: Time { ms: length, is_uncertain: false } }
-  occupancy = track.Occupancy { bits: 0 }
-  [
-    Row { point: start, occupancy, cause: :snapshot },
-    Row { point: end, occupancy, cause: :last_record },
-  ]
-}
-
-// Reads the time that follows these words, as an option would.
-fn time_after(text: Str, words: Str) -> Int? {
-  arguments.parse_time((try text.cut_text(words).1).cut(',').0)
-}
-
-test "a refusal's advice keeps the time of day, on the first day that's accepted" (
-  length: Days,
-  given: Days,
-) {
-  var rows = quiet_rows(length.total())
-  clock.set(edit rows, given.total()) catch e {
-    advice = time_after("{too_early_text(e)}", "past midnight, give ")
-    expect advice is some(ms) and ms % day == given.ms and ms - day < length.total() <= ms
-    return
-  }
-
-  expect given.total() >= length.total()
-}
-
-test "a period is on the last day that has its time, or the page says which day is" (
-  end: Days,
-  asked: Days,
-  view: View,
-) {
-  (ends_at, time) = (max(end.total(), asked.total()), min(end.total(), asked.total()))
-  period = each(Period { from: time }, Period { to: time }, Period { from: time, to: ends_at })
-  var page = List<u8>()
-  report.write(quiet_rows(ends_at), Focus { period }, view, ends_at, piece => page.extend(piece))
-
-  offered = time_after(page.utf8_lossy(), "\n{report.ms_text(time)} comes again at ")
-  latest = offered else time
-  expect latest % day == time % day and latest <= ends_at < latest + day
-  expect offered != time
 }
 
 test "once the clock is set, a gap's row points at the earlier times" with scenarios {
