@@ -2,6 +2,11 @@
 import ../controller { change, snapshot, trace_of }
 import ../record { Record }
 
+// A snapshot and a change, either side of a rollover.
+pub fn short_trace() -> List<u8> {
+  trace_of([snapshot(1, 65_000, 0b0001), change(2, 714, 2, :occupied)])
+}
+
 // A train moves from block 1 to block 3.
 pub const ride: List<Record> = [
   snapshot(20, 17, 0b0001),
