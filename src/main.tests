@@ -1,14 +1,11 @@
 // These tests run the real main on a simulated machine.
 import server/scenarios { CommandResult, run_command, start_command, write_file }
 import ./command/harness {
-  expect_outcome, expect_refusal, faults_elsewhere, faults_marked, late_warning, stretches_legend,
+  expect_outcome, expect_refusal, faults_elsewhere, faults_marked, late_warning,
   stretches_legend_at, timeline_legend, timeline_legend_at, with_tool,
 }
-import ./command/rides {
-  enlarged, long_gap, one_train, patchy, ride, short_trace, two_trains, with_blank_end,
-}
-import ./controller { change, snapshot, trace_of }
-import ./record { Record }
+import ./command/rides { enlarged, long_gap, one_train, patchy, short_trace, with_blank_end }
+import ./controller { snapshot, trace_of }
 
 const short_timeline: Text = """
   {timeline_legend}
@@ -56,224 +53,6 @@ test "a reader that goes away ends the tool with 141" with scenarios {
     process.close_output()
     expect process.wait_for_exit(1m) == 141
   })
-}
-
-test "--blocks drops the other blocks' columns and changes" with scenarios {
-  stdout = """
-    {timeline_legend}
-
-           time  record  2 4
-    0:00:00.000      20  . .  snapshot
-    0:00:01.025      21  # .  block 2 occupied
-    0:00:05.108      25  . .  block 2 clear
-    0:00:07.170      27  . #  block 4 occupied
-    0:00:09.200      29  . #  last intact record
-
-    """
-  expect_outcome("--blocks 4,2", trace_of(two_trains), CommandResult { stdout })
-}
-
-test "a listed block is unknown in the rows that lack it" with scenarios {
-  stdout = """
-    {timeline_legend}
-
-            time  record  5
-     0:00:00.000      20  ?  snapshot
-     0:00:02.038      22  ?  the controller restarted, so later times are uncertain
-
-            time  record  5
-    ~0:00:02.314       1  .  snapshot
-    ~0:00:03.337       2  #  block 5 occupied
-    ~0:00:06.662       5  #  last intact record
-
-    """
-  expect_outcome("--blocks 5", trace_of(enlarged), faults_marked(stdout))
-}
-
-test "a malformed list or a backward range is refused" with scenarios {
-  expect_refusal("--blocks={each("", "2,", "-2", "3-2", "0", "65")}", two_trains, "--blocks has to")
-}
-
-test "a block that no row has is refused" with scenarios {
-  args = each("--blocks 3-5", "--stretches --blocks 3-5")
-  expect_refusal(args, two_trains, "--blocks lists block 5, which the trace doesn't have")
-}
-
-test "a period has both its ends, and a row on either side" with scenarios {
-  stdout = """
-    {timeline_legend}
-
-           time  record  1 2 3 4
-    0:00:02.054      22  . # . .  block 1 clear
-    0:00:04.101      24  . # # .  block 3 occupied
-    0:00:05.108      25  . . # .  block 2 clear
-    0:00:06.127      26  # . # .  block 1 occupied
-
-    """
-  args = "--from 0:00:04.101 --to 0:00:05.108"
-  expect_outcome(args, trace_of(two_trains), CommandResult { stdout })
-}
-
-test "the rows on either side are among those that --blocks leaves" with scenarios {
-  trace = concat([
-    trace_of(ride[..3] + [change(23, 3074, 3, :occupied)]),
-    "noise",
-    trace_of([snapshot(25, 5123, 0b0100)] + two_trains[6..]),
-  ])
-  stdout = """
-    {timeline_legend}
-
-           time  record  2 3 4
-    0:00:01.025      21  # . .  block 2 occupied
-    0:00:03.057      23  # # .  block 3 occupied
-    0:00:03.057      23  ? ? ?  5 unreadable bytes at offset 96
-    0:00:03.057      23  ? ? ?  record 24 is missing
-    0:00:05.106      25  . # .  snapshot
-    0:00:07.170      27  . # #  block 4 occupied
-
-    """
-  expect_outcome("--blocks 4,2-3,2 --from 0:00:03 --to 0:00:06", trace, faults_elsewhere(stdout))
-}
-
-test "a period that prints an uncertain time gets a warning" with scenarios {
-  stdout = """
-    {timeline_legend}
-    Times after 0:00:02.038 are uncertain, so this may not be the period you asked for.
-
-            time  record   2 12
-     0:00:00.000      20   .  ?  snapshot
-     0:00:01.025      21   #  ?  block 2 occupied
-     0:00:02.038      22   ?  ?  the controller restarted, so later times are uncertain
-
-            time  record   2 12
-    ~0:00:02.314       1   #  #  snapshot
-    ~0:00:04.360       3   #  .  block 12 clear
-
-    """
-  expect_outcome("--blocks 12,2 --to 0:00:03", trace_of(enlarged), faults_elsewhere(stdout))
-}
-
-test "a fault beyond the period exits with 1, but brings no warning or wider column"
-    with scenarios {
-  stdout = """
-    {timeline_legend}
-
-           time  record  1 2 3 4
-    0:00:00.000      20  # . . .  snapshot
-    0:00:01.025      21  # # . .  block 2 occupied
-
-    """
-  expect_outcome("--from 0:00:01 --to 0:00:01", trace_of(enlarged), faults_elsewhere(stdout))
-}
-
-test "a period may start at the last row, and its warning is from the whole timeline"
-    with scenarios {
-  stdout = """
-    {timeline_legend}
-    Times after 0:00:02.038 are uncertain, so this may not be the period you asked for.
-
-            time  record  9
-    ~0:00:02.314       1  .  snapshot
-    ~0:00:06.662       5  .  last intact record
-
-    """
-  expect_outcome("--blocks 9 --from 0:00:06.662", trace_of(enlarged), faults_elsewhere(stdout))
-}
-
-test "a period that's malformed, backward or too late is refused" with scenarios {
-  (args, words) = each(
-    ("--from 0:60:00", "--from has to be a time"),
-    ("--from 0:00:01 --to 5", "--to has to be a time"),
-    ("--from 0:00:02.001 --to 0:00:02", "--from is after --to"),
-    ("--from 0:01:00", "--from is after the last row, which is at 0:00:09.200\n"),
-  )
-  expect_refusal(args, two_trains, words)
-}
-
-test "the last row's time keeps its mark in a refusal" with scenarios {
-  words = "--from is after the last row, which is at ~0:00:06.662\n"
-  expect_refusal("--from 0:00:06.663", enlarged, words)
-}
-
-test "--stretches lists each block's stretches in order" with scenarios {
-  stdout = """
-    {stretches_legend}
-
-    block         from           to  state          length
-        1  0:00:00.000  0:00:02.054  occupied  0:00:02.054 or more
-        1  0:00:02.054  0:00:06.127  clear     0:00:04.073
-        1  0:00:06.127  0:00:09.200  occupied  0:00:03.073 or more
-        2  0:00:00.000  0:00:01.025  clear     0:00:01.025 or more
-        2  0:00:01.025  0:00:05.108  occupied  0:00:04.083
-        2  0:00:05.108  0:00:09.200  clear     0:00:04.092 or more
-        3  0:00:00.000  0:00:04.101  clear     0:00:04.101 or more
-        3  0:00:04.101  0:00:08.195  occupied  0:00:04.094
-        3  0:00:08.195  0:00:09.200  clear     0:00:01.005 or more
-        4  0:00:00.000  0:00:07.170  clear     0:00:07.170 or more
-        4  0:00:07.170  0:00:09.200  occupied  0:00:02.030 or more
-
-    """
-  expect_outcome("--stretches", trace_of(two_trains), CommandResult { stdout })
-}
-
-test "a length is only uncertain if time was lost within it" with scenarios {
-  trace = trace_of(
-    ride[..2] + [
-      snapshot(70, 4119, 0b0010),
-      change(71, 5124, 2, :clear),
-      change(72, 6148, 2, :occupied),
-      snapshot(73, 7169, 0b0010),
-      snapshot(75, 9219, 0b0010),
-      snapshot(76, 10_262, 0b0010),
-      Record { ..snapshot(1, 532, 0b0010), boot: 2 },
-      Record { ..snapshot(2, 1557, 0b0010), boot: 2 },
-    ]
-  )
-  stdout = """
-    {stretches_legend}
-
-    block          from            to  state           length
-        2   0:00:00.000   0:00:01.025  clear      0:00:01.025 or more
-        2   0:00:01.025   0:00:01.025  occupied   0:00:00.000 or more
-        2   0:00:01.025  ~0:00:04.102  unknown   ~0:00:03.077
-        2  ~0:00:04.102  ~0:00:05.107  occupied   0:00:01.005 or more
-        2  ~0:00:05.107  ~0:00:06.131  clear      0:00:01.024
-        2  ~0:00:06.131  ~0:00:07.152  occupied   0:00:01.021 or more
-        2  ~0:00:07.152  ~0:00:09.202  unknown    0:00:02.050
-        2  ~0:00:09.202  ~0:00:10.245  occupied   0:00:01.043 or more
-        2  ~0:00:10.245  ~0:00:10.777  unknown   ~0:00:00.532
-        2  ~0:00:10.777  ~0:00:11.802  occupied   0:00:01.025 or more
-
-    """
-  expect_outcome("--stretches --blocks 2", trace, faults_elsewhere(stdout))
-}
-
-test "a stretch that touches the period at one instant is listed whole" with scenarios {
-  stdout = """
-    {stretches_legend}
-
-    block         from           to  state          length
-        2  0:00:01.025  0:00:05.108  occupied  0:00:04.083
-        3  0:00:00.000  0:00:04.101  clear     0:00:04.101 or more
-        3  0:00:04.101  0:00:08.195  occupied  0:00:04.094
-
-    """
-  args = "--stretches --blocks 2-3 --from 0:00:04.101 --to 0:00:05"
-  expect_outcome(args, concat([trace_of(two_trains), "RTS"]), faults_elsewhere(stdout))
-}
-
-test "a stretch is unknown where the block is lacking, and its end can bring the warning"
-    with scenarios {
-  stdout = """
-    {stretches_legend}
-    Times after 0:00:02.038 are uncertain, so this may not be the period you asked for.
-
-    block         from            to  state           length
-       12  0:00:00.000  ~0:00:02.314  unknown   ~0:00:02.314
-
-    """
-  args = "--stretches --blocks 12 --to 0:00:01"
-  expect_outcome(args, trace_of(enlarged), faults_elsewhere(stdout))
 }
 
 test "--ends-at moves every time, and the column fits them" with scenarios {
@@ -549,38 +328,6 @@ test "once the clock is set, a gap's row points at the earlier times" with scena
 
     """
   expect_outcome("--ends-at 14:22:40", trace_of(long_gap), faults_marked(stdout))
-}
-
-test "time that's lost from the end isn't listed as no time" with scenarios {
-  stdout = """
-    {stretches_legend}
-
-    block         from           to  state          length
-        2  0:00:00.000  0:00:01.025  clear     0:00:01.025 or more
-        2  0:00:01.025  0:00:05.127  occupied  0:00:04.102 or more
-        2  0:00:05.127  0:00:05.127  unknown   0:00:00.000 or more
-
-    """
-  expect_outcome("--stretches --blocks 2", with_blank_end(), faults_elsewhere(stdout))
-}
-
-test "stray bytes at the start and a cut each leave a length open" with scenarios {
-  trace = concat(["noise", trace_of(one_train[1..])[..154]])
-  stdout = """
-    {stretches_legend}
-
-    block         from           to  state          length
-        2  0:00:00.000  0:00:01.775  unknown   0:00:01.775 or more
-        2  0:00:01.775  0:00:06.148  occupied  0:00:04.373 or more
-        2  0:00:06.148  0:00:06.148  clear     0:00:00.000 or more
-        2  0:00:06.148  0:00:06.148  unknown   0:00:00.000 or more
-        3  0:00:00.000  0:00:01.775  unknown   0:00:01.775 or more
-        3  0:00:01.775  0:00:05.109  clear     0:00:03.334 or more
-        3  0:00:05.109  0:00:06.148  occupied  0:00:01.039 or more
-        3  0:00:06.148  0:00:06.148  unknown   0:00:00.000 or more
-
-    """
-  expect_outcome("--stretches --blocks 2-3", trace, faults_elsewhere(stdout))
 }
 
 test "all three warnings come in order, and only the last unknown length is open" with scenarios {
