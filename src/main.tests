@@ -39,6 +39,11 @@ test "with nothing to print, it exits with 2" with scenarios {
   })
 }
 
+test "all but the last byte of a record is nothing to print" with scenarios {
+  stderr = "ridetrace: no intact record in 23 bytes of input\n"
+  expect_outcome("", short_trace()[..23], CommandResult { exit_code: 2, stderr })
+}
+
 test "help" with scenarios {
   with_tool(() => { expect run_command("--help").stdout.contains("usage") })
 }

@@ -86,6 +86,20 @@ test "the earliest time to end at leaves the first row at zero" with scenarios {
   expect_outcome(args, trace_of(one_train), CommandResult { stdout })
 }
 
+test "hours may have nine digits, and an option's last value counts" with scenarios {
+  stdout = """
+    {timeline_legend_at("999999999:00:00.000")}
+
+                   time  record  2
+    999999998:59:56.433      20  .  snapshot
+    999999998:59:57.458      21  #  block 2 occupied
+    999999999:00:00.000      23  #  last intact record
+
+    """
+  args = "--blocks 1 --blocks 02 --ends-at 999999999:00:00 --to 999999999:00:00"
+  expect_outcome(args, trace_of(one_train[..4]), CommandResult { stdout })
+}
+
 test "a period may end at the first row" with scenarios {
   stdout = """
     {timeline_legend_at("10:00:04.000")}

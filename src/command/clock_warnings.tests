@@ -31,6 +31,19 @@ test "a refusal that gives a clock time warns of a damaged end too" with scenari
   expect_outcome(args, with_blank_end(), CommandResult { exit_code: 2, stderr })
 }
 
+test "so does a refusal of a late period, if the file is cut off" with scenarios {
+  stderr = """
+    ridetrace: --from is after the last row, which is at 14:22:40.000
+    {late_warning}
+
+    """
+  trace = concat([trace_of(one_train[..4]), "RTS"])
+  expect_outcome("--ends-at 14:22:40 --from 14:22:41", trace, CommandResult {
+    exit_code: 2,
+    stderr,
+  })
+}
+
 test "only a refusal that gives a clock time warns of a damaged end" with scenarios {
   (args, words) = each(
     ("--ends-at 14:22:40 --blocks 5", "--blocks lists block 5, which the trace doesn't have"),

@@ -1,9 +1,9 @@
 // Gaps, stray bytes and records that contradict, as the command prints them.
-import server/scenarios { run_command }
+import server/scenarios { CommandResult, run_command }
 import ../controller { change, snapshot, trace_of }
 import ../record { Record }
-import ./harness { faults_marked, with_tool }
-import ./rides { short_trace }
+import ./harness { expect_outcome, faults_marked, timeline_legend, with_tool }
+import ./rides { one_train, short_trace }
 
 // Expects the trace to exit with 1, and `words` to be all that its unknown rows say.
 fn expect_only_fault(trace: [u8], words: Str) {
@@ -50,4 +50,79 @@ test "a trace that starts without a snapshot has no fault" with scenarios {
   with_tool(() => {
     expect run_command("", input: short_trace()[24..]).exit_code == 0
   })
+}
+
+test "the blocks are unknown until the first snapshot" with scenarios {
+  stdout = """
+    {timeline_legend}
+
+           time  record  1 2 3 4
+    0:00:00.000      21  ? ? ? ?  no snapshot yet
+    0:00:01.775      22  # # . .  snapshot
+    0:00:02.542      23  . # . .  block 1 clear
+    0:00:02.542      23  . # . .  last intact record
+
+    """
+  expect_outcome("", trace_of(one_train[1..4]), CommandResult { stdout })
+}
+
+// These follow one_train's first four records, which leave only block 2 occupied.
+const contradiction: List<Record> = [snapshot(24, 5136, 0b1001), change(25, 6151, 3, :occupied)]
+
+test "a contradiction takes back the changes since the snapshot before" with scenarios {
+  stdout = """
+    {timeline_legend}
+
+           time  record  1 2 3 4
+    0:00:00.000      20  # . . .  snapshot
+    0:00:01.025      21  # # . .  block 2 occupied
+    0:00:02.800      22  ? ? ? ?  record 24 shows that a change went unrecorded
+    0:00:05.119      24  # . . #  snapshot
+    0:00:06.134      25  # . # #  block 3 occupied
+    0:00:06.134      25  # . # #  last intact record
+
+    """
+  expect_outcome("", trace_of(one_train[..4] + contradiction), faults_marked(stdout))
+}
+
+test "a stray byte excuses a contradiction" with scenarios {
+  trace = concat([trace_of(one_train[..4]), "x", trace_of(contradiction)])
+  stdout = """
+    {timeline_legend}
+
+           time  record  1 2 3 4
+    0:00:00.000      20  # . . .  snapshot
+    0:00:01.025      21  # # . .  block 2 occupied
+    0:00:03.567      23  . # . .  block 1 clear
+    0:00:03.567      23  ? ? ? ?  1 unreadable byte at offset 96
+    0:00:05.119      24  # . . #  snapshot
+    0:00:06.134      25  # . # #  block 3 occupied
+    0:00:06.134      25  # . # #  last intact record
+
+    """
+  expect_outcome("", trace, faults_marked(stdout))
+}
+
+test "an overdue record and a new number of blocks each lose time" with scenarios {
+  wider = [snapshot(23, 6144, 0b1000_0000_0010), change(24, 7188, 9, :occupied)].map(
+    written => Record { ..written, block_count: 12 }
+  )
+  trace = trace_of(one_train[..2] + [snapshot(22, 5143, 0b0011)] + wider)
+  stdout = """
+    {timeline_legend}
+
+            time  record  1 2 3 4
+     0:00:00.000      20  # . . .  snapshot
+     0:00:01.025      21  # # . .  block 2 occupied
+     0:00:01.025      21  ? ? ? ?  the next record is overdue, so later times are uncertain
+    ~0:00:05.126      22  # # . .  snapshot
+    ~0:00:05.126      22  ? ? ? ?  the number of blocks changed, so later times are uncertain
+
+            time  record   1  2  3  4  5  6  7  8  9 10 11 12
+    ~0:00:06.127      23   .  #  .  .  .  .  .  .  .  .  .  #  snapshot
+    ~0:00:07.171      24   .  #  .  .  .  .  .  .  #  .  .  #  block 9 occupied
+    ~0:00:07.171      24   .  #  .  .  .  .  .  .  #  .  .  #  last intact record
+
+    """
+  expect_outcome("", trace, faults_marked(stdout))
 }

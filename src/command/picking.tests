@@ -131,6 +131,7 @@ test "a block that no row has is refused" with scenarios {
 test "a period that's malformed, backward or too late is refused" with scenarios {
   (args, words) = each(
     ("--from 0:60:00", "--from has to be a time"),
+    ("--from 0000000000:00:01", "--from has to be a time"),
     ("--from 0:00:01 --to 5", "--to has to be a time"),
     ("--from 0:00:02.001 --to 0:00:02", "--from is after --to"),
     ("--from 0:01:00", "--from is after the last row, which is at 0:00:09.200\n"),
