@@ -2,8 +2,8 @@
 // and compares that with what the options print. The rides are generated, with every kind of fault.
 import ./clock
 import ./focus { Focus, Period }
-import ./investigation { Step, trace_after }
 import ./report { View }
+import ./simulator { Step, ride_of }
 import ./timeline { Row }
 import ./track { Block, BlockCount, all_blocks }
 
@@ -201,7 +201,7 @@ test "both views are what the whole timeline gives by hand" (
   clock_start: u32?,
   days_early: u8,
 ) {
-  var rows = timeline.rows_of(trace_after(steps, block_count)) else return
+  var rows = timeline.rows_of(ride_of(steps, block_count).trace) else return
   var whole = printed(rows, Focus {}, :timeline)[2..].filter_map(line => read_line(line))
   ends_at = clock_start.map(start => start + rows[rows.size - 1].point.time.ms)
   if ends_at is some(ms) {
