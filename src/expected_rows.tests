@@ -54,78 +54,128 @@ fn damage_in(arrivals: [Arrival], until: Int) -> List<Reason> {
   damage
 }
 
-pub fn expected_readings(ride: Ride, trace: [u8]) -> List<Reading> {
-  intact = ride.arrivals.filter(arrival => arrival.is_intact_in(trace))
-  first = intact.first() else return []
-  var expected = List<Reading>(), time = Time { ms: 0, is_uncertain: false }
-  var point = Point { time, sequence: first.fact.sequence, block_count: first.fact.block_count }
-  if first.start > 0 { expected.push(unknown(point, :unreadable(0, first.start))) }
-  if first.fact.event is not :snapshot(_) { expected.push(unknown(point, :no_snapshot_yet)) }
-
-  // While the blocks are known: the latest snapshot, and the rows since, which may be taken back.
-  var snapshot: Point? = none, pending = List<Reading>()
-  var last_used = 0
-  for index, arrival in intact {
-    if not is_news(intact, index) { continue }
-    fact = arrival.fact
-    if index > 0 {
-      earlier = intact[last_used].fact
-      var faults =
-        damage_in(intact[last_used..index], arrival.start).map(reason => unknown(point, reason))
-      if fact.number != earlier.number + 1 or not has_one_length(earlier, fact) {
-        faults.push(unknown(point, :broken))
-      }
-
-      if faults.is_empty() and fact.shows_unrecorded_change and snapshot is some(doubted) {
-        pending.clear()
-        faults.push(unknown(doubted, :contradicted(fact.sequence)))
-      }
-
-      if not faults.is_empty() { snapshot = none }
-      if snapshot is none or fact.event is :snapshot(_) {
-        expected.append(replace(edit pending, []) + faults)
-      }
-
-      if not has_one_length(earlier, fact) { time.is_uncertain = true }
-      time.ms += (if fact.boot == earlier.boot { fact.ms - earlier.ms } else { fact.ms }).floor_mod(
-        65_536
-      )
-    }
-
-    // Only a controller that breaks its promise can make an unmarked time wrong.
-    if not time.is_uncertain and not ride.has_stalled { expect time.ms == fact.ms - first.fact.ms }
-
-    last_used = index
-    point = Point { time, sequence: fact.sequence, block_count: fact.block_count }
-    reading = Reading { point, bits: fact.bits, reason: :event(fact.event) }
-    if fact.event is :snapshot(_) {
-      if snapshot is none { expected.push(reading) }
-      snapshot = point
-    } else if snapshot is not none {
-      pending.push(reading)
-    }
-  }
-
-  last = intact[last_used]
-  expected.append(pending)
-  expected.push(Reading { point, bits: snapshot.map(_ => last.fact.bits), reason: :last_record })
-  for reason in damage_in(intact[last_used..], trace.size) {
-    expected.push(unknown(point, match reason {
-      :unreadable(offset, size) if size < 24 and offset + size == trace.size => :cut_off(offset)
-      else => reason
-    }))
-  }
-
-  expected
+// The indexes of the intact records that should be used.
+fn used_indexes(intact: [Arrival]) -> List<Int> {
+  List.filled_by(intact.size, index => index).filter(index => is_news(intact, index))
 }
 
-// The truth about each record that should be used.
 pub fn used_facts(ride: Ride) -> List<Fact> {
-  intact = ride.arrivals.filter(arrival => arrival.is_intact_in(ride.trace))
-  var used = List<Fact>()
-  for index, arrival in intact {
-    if is_news(intact, index) { used.push(arrival.fact) }
+  intact = ride.intact_in(ride.trace)
+  used_indexes(intact).map(index => intact[index].fact)
+}
+
+// A record that's used, at its place in the timeline.
+data Entry {
+  fact: Fact,
+  time: Time,
+  faults: List<Reason> = [],    // Between it and the record used before
+  follows_known: Bool = false,  // The blocks were known at that record, and there's no fault since.
+}
+
+fn Entry.point(self) -> Point {
+  Point { time: @time, sequence: @fact.sequence, block_count: @fact.block_count }
+}
+
+fn Entry.is_snapshot(self) -> Bool { @fact.event is :snapshot(_) }
+fn Entry.contradicts(self) -> Bool { @follows_known and @fact.shows_unrecorded_change }
+fn Entry.carries_on(self) -> Bool { @follows_known and not @fact.shows_unrecorded_change }
+fn Entry.is_known(self) -> Bool { @is_snapshot() or @carries_on() }
+
+// The entry of the next record that's used, given the damage before it.
+fn Entry.next(self, damage: [Reason], fact: Fact) -> Entry {
+  is_timed = has_one_length(@fact, fact)
+  passed_ms = if fact.boot == @fact.boot { fact.ms - @fact.ms } else { fact.ms }
+  time = Time {
+    ms: @time.ms + passed_ms.floor_mod(65_536),
+    is_uncertain: @time.is_uncertain or not is_timed,
   }
 
-  used
+  var faults = copy damage
+  if fact.number != @fact.number + 1 or not is_timed { faults.push(:broken) }
+  Entry { fact, time, faults, follows_known: @is_known() and faults.is_empty() }
+}
+
+fn entries_of(intact: [Arrival], used: [Int]) -> List<Entry> {
+  var entries: List<Entry> = [
+    Entry { fact: intact[0].fact, time: Time { ms: 0, is_uncertain: false } },
+  ]
+  for at in 1..used.size {
+    arrival = intact[used[at]]
+    damage = damage_in(intact[used[at - 1]..used[at]], arrival.start)
+    entries.push(entries[at - 1].next(damage, arrival.fact))
+  }
+
+  entries
+}
+
+// Only a controller that breaks its promise can make an unmarked time wrong.
+fn expect_true_times(ride: Ride, entries: [Entry]) {
+  if ride.has_stalled { return }
+  for entry in entries {
+    expect entry.time.is_uncertain or entry.time.ms == entry.fact.ms - entries[0].fact.ms
+  }
+}
+
+// The first record starts at the offset `start`.
+fn opening_readings(first: Entry, start: Int) -> List<Reading> {
+  var opening = List<Reading>()
+  if start > 0 { opening.push(unknown(first.point(), :unreadable(0, start))) }
+  if not first.is_snapshot() { opening.push(unknown(first.point(), :no_snapshot_yet)) }
+  opening
+}
+
+// A fault is dated from the record before it, but a contradiction from the snapshot before it.
+fn fault_readings(entries: [Entry], at: Int) -> List<Reading> {
+  entry = entries[at]
+  if not entry.contradicts() {
+    return entry.faults.map(reason => unknown(entries[at - 1].point(), reason))
+  }
+
+  doubted = entries[..at].last_where(earlier => earlier.is_snapshot())
+    else panic("the blocks are only known after a snapshot")
+  [unknown(doubted.point(), :contradicted(entry.fact.sequence))]
+}
+
+// A snapshot gets a row unless it only repeats what's known. A change gets one while the blocks are
+// known, unless the run of changes that it's in ends with a contradiction.
+fn has_own_row(entries: [Entry], at: Int) -> Bool {
+  if entries[at].is_snapshot() { return not entries[at].carries_on() }
+  run_end = entries[at + 1..].first_where(later => later.is_snapshot() or not later.carries_on())
+  entries[at].carries_on() and not (run_end is some(end) and end.contradicts())
+}
+
+// Takes the damage after the last record used, in a file that's `file_size` bytes long.
+fn closing_readings(last: Entry, damage: [Reason], file_size: Int) -> List<Reading> {
+  bits: u64? = if last.is_known() { last.fact.bits } else { none }
+  faults = damage.map(reason => unknown(last.point(), match reason {
+    :unreadable(offset, size) if size < 24 and offset + size == file_size => :cut_off(offset)
+    else => reason
+  }))
+
+  [Reading { point: last.point(), bits, reason: :last_record }] + faults
+}
+
+// Takes the ride's trace, or any beginning of it.
+pub fn expected_readings(ride: Ride, trace: [u8]) -> List<Reading> {
+  intact = ride.intact_in(trace)
+  if intact.is_empty() { return [] }
+  used = used_indexes(intact)
+  entries = entries_of(intact, used)
+  expect_true_times(ride, entries)
+
+  var expected = opening_readings(entries[0], intact[0].start)
+  for at, entry in entries {
+    expected.append(fault_readings(entries, at))
+    if has_own_row(entries, at) {
+      expected.push(Reading {
+        point: entry.point(),
+        bits: entry.fact.bits,
+        reason: :event(entry.fact.event),
+      })
+    }
+  }
+
+  last = used.size - 1
+  expected
+    + closing_readings(entries[last], damage_in(intact[used[last]..], trace.size), trace.size)
 }

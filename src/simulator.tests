@@ -48,10 +48,6 @@ pub fn Fact.clock_ms(self) -> Int { Int(@boot) * (24h * 365).ms() + @ms }
 // What's left of a record begins at `start` in the file.
 pub data Arrival { fact: Fact, start: Int }
 
-pub fn Arrival.is_intact_in(self, trace: [u8]) -> Bool {
-  @start <= trace.size and trace[@start..].starts_with(@fact.bytes)
-}
-
 pub type Ride {
   block_count: BlockCount,
   sequence: u32,
@@ -63,6 +59,14 @@ pub type Ride {
   facts: List<Fact> = [],
   pub readonly arrivals: List<Arrival> = [],
   pub readonly trace: List<u8> = [],
+}
+
+// The records that are whole in the ride's trace, or in a beginning of it.
+pub fn Ride.intact_in(self, trace: [u8]) -> List<Arrival> {
+  @arrivals.filter(
+    arrival => arrival.start <= trace.size
+      and trace[arrival.start..].starts_with(arrival.fact.bytes)
+  )
 }
 
 fn Ride.block_for(self, block: Block) -> Block { (block - 1) % @block_count + 1 }
