@@ -2,16 +2,11 @@
 // and compares that with what the options print. The rides are generated, with every kind of fault.
 import ./clock
 import ./focus { Focus, Period }
-import ./report { View }
+import ./page { printed_lines }
+import ./report
 import ./simulator { Step, ride_of }
 import ./timeline { Row }
 import ./track { Block, BlockCount, all_blocks }
-
-fn printed(rows: [Row], focus: Focus, view: View, ends_at: Int? = none) -> List<Text> {
-  var output = List<u8>()
-  report.write(rows, focus, view, ends_at, piece => output.extend(piece))
-  output.utf8_lossy().lines().map(line => "{line}")
-}
 
 // A row of the whole timeline. It has a mark for each of its blocks.
 data Line { time: Text, record: Text, marks: Text, words: Text }
@@ -202,7 +197,7 @@ test "both views are what the whole timeline gives by hand" (
   days_early: u8,
 ) {
   var rows = timeline.rows_of(ride_of(steps, block_count).trace) else return
-  var whole = printed(rows, Focus {}, :timeline)[2..].filter_map(line => read_line(line))
+  var whole = printed_lines(rows, Focus {}, :timeline)[2..].filter_map(line => read_line(line))
   ends_at = clock_start.map(start => start + rows[rows.size - 1].point.time.ms)
   if ends_at is some(ms) {
     clock.set(edit rows, ms)
@@ -234,9 +229,9 @@ test "both views are what the whole timeline gives by hand" (
     }
 
     expect wanted.refusal(rows) is none
-    expect printed(rows, wanted, :timeline, ends_at)[2..]
+    expect printed_lines(rows, wanted, :timeline, ends_at)[2..]
       == timeline_by_hand(whole, wanted, ends_at)
-    expect printed(rows, wanted, :stretches, ends_at)[1..]
+    expect printed_lines(rows, wanted, :stretches, ends_at)[1..]
       == stretches_by_hand(whole, wanted, ends_at)
   }
 }

@@ -4,6 +4,7 @@ import ./arguments
 import ./clock
 import ./focus { Focus, Period }
 import ./main { too_early_text }
+import ./page
 import ./report { View }
 import ./timeline { Point, Row, Time }
 import ./track
@@ -53,10 +54,9 @@ test "a period is on the last day that has its time, or the page says which day 
 ) {
   (ends_at, time) = (max(end.total(), asked.total()), min(end.total(), asked.total()))
   period = each(Period { from: time }, Period { to: time }, Period { from: time, to: ends_at })
-  var page = List<u8>()
-  report.write(quiet_rows(ends_at), Focus { period }, view, ends_at, piece => page.extend(piece))
+  text = page.printed(quiet_rows(ends_at), Focus { period }, view, ends_at)
 
-  offered = time_after(page.utf8_lossy(), "\n{report.ms_text(time)} comes again at ")
+  offered = time_after(text, "\n{report.ms_text(time)} comes again at ")
   latest = offered else time
   expect latest % day == time % day and latest <= ends_at < latest + day
   expect offered != time

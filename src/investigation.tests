@@ -2,7 +2,7 @@
 import ./clock
 import ./expected_rows { Reading, expected_readings, used_facts }
 import ./focus { Focus }
-import ./report
+import ./page
 import ./simulator { Fact, Step, ride_of }
 import ./timeline { Point }
 import ./track { BlockCount }
@@ -79,9 +79,8 @@ test "a row that doubts some times points at those that are wrong" (
   if ends_at is some(ms) { clock.set(edit rows, ms) }
   zero = if has_clock { 0 } else { used[0].clock_ms() }
 
-  var page = List<u8>()
-  report.write(rows, Focus {}, :timeline, ends_at, piece => page.extend(piece))
-  lines = page.utf8_lossy().lines()[2..].filter(line => line.contains(":")).map(line => "{line}")
+  lines =
+    page.printed_lines(rows, Focus {}, :timeline, ends_at)[2..].filter(line => line.contains(":"))
   expect lines.size == rows.size
   for at, row in rows {
     expect has_true_time(row.point, used, zero)

@@ -1,16 +1,14 @@
 import ./controller { change, snapshot, trace_of }
+import ./page
 import ./record { Record }
 import ./track { Occupancy }
 
-// Returns what follows the legend.
-fn printed(rows: [Row]) -> Text {
-  var output = List<u8>()
-  write(rows, Focus {}, :timeline, none, piece => output.extend(piece))
-  output.utf8_lossy().trim_prefix(legend(:timeline, none)).trim_prefix("\n")
+fn below_legend(rows: [Row]) -> Text {
+  page.printed(rows, Focus {}, :timeline).trim_prefix(legend(:timeline, none)).trim_prefix("\n")
 }
 
 fn table_of(records: [Record]) -> Text {
-  printed(timeline.rows_of(trace_of(records)) else panic("a test gives some records"))
+  below_legend(timeline.rows_of(trace_of(records)) else panic("a test gives some records"))
 }
 
 fn number_in(digits: Str) -> Int { digits.parse_digits(10) else panic("{digits} is a number") }
@@ -39,7 +37,7 @@ fn word_ends(line: Str) -> List<Int> {
 
 // Reads the printed table as a technician would, by the heading that's above each row.
 fn expect_reads_back(rows: [Row]) {
-  text = printed(rows)
+  text = below_legend(rows)
   var heading_line = "", rows_read = 0
   for line in text.lines() {
     if line.is_empty() { continue }
