@@ -4,7 +4,7 @@ import ./expected_rows { Reading, expected_readings, used_facts }
 import ./focus { Focus }
 import ./page
 import ./simulator { Fact, Step, ride_of }
-import ./timeline { Point }
+import ./timeline { Point, Row }
 import ./track { BlockCount }
 
 fn readings(trace: [u8]) -> List<Reading> {
@@ -47,9 +47,27 @@ test "a file cut anywhere shows all that came before" (
   expect readings(before_cut) == expected_readings(ride, before_cut)
 }
 
-// The point's time counts from when the ride's clock showed `zero`.
-fn has_true_time(point: Point, used: [Fact], zero: Int) -> Bool {
-  used.any(fact => fact.sequence == point.sequence and fact.clock_ms() == zero + point.time.ms)
+// A ride's rows, and the truth to hold their times to. They count from when its clock showed
+// `zero`.
+data TimedRide { rows: List<Row>, ends_at: Size?, used: List<Fact>, zero: Int }
+
+// With `has_clock`, the clock is set to the true time of the last record used.
+fn timed_ride(steps: [Step], blocks: BlockCount, counter: u16, has_clock: Bool) -> TimedRide? {
+  // A stall breaks the controller's promise, and can hide a rollover with no sign.
+  ride = ride_of(steps.filter(step => step is not :stall(_)), blocks, counter)
+  var rows = try timeline.rows_of(ride.trace)
+  used = used_facts(ride)
+  if not has_clock {
+    return TimedRide { rows, ends_at: none, used, zero: used[0].clock_ms() }
+  }
+
+  ends_at = used[used.size - 1].clock_ms()
+  clock.set(edit rows, ends_at)
+  TimedRide { rows, ends_at, used, zero: 0 }
+}
+
+fn TimedRide.has_true_time(self, point: Point) -> Bool {
+  @used.any(fact => fact.sequence == point.sequence and fact.clock_ms() == @zero + point.time.ms)
 }
 
 test "an unmarked clock time is what the ride's own clock showed" (
@@ -57,13 +75,9 @@ test "an unmarked clock time is what the ride's own clock showed" (
   blocks: BlockCount,
   counter: u16,
 ) {
-  // A stall breaks the controller's promise, and can hide a rollover with no sign.
-  ride = ride_of(steps.filter(step => step is not :stall(_)), blocks, counter)
-  var rows = timeline.rows_of(ride.trace) else return
-  used = used_facts(ride)
-  clock.set(edit rows, used[used.size - 1].clock_ms())
-  for row in rows {
-    expect row.point.time.is_uncertain or has_true_time(row.point, used, 0)
+  ride = timed_ride(steps, blocks, counter, has_clock: true) else return
+  for row in ride.rows {
+    expect row.point.time.is_uncertain or ride.has_true_time(row.point)
   }
 }
 
@@ -72,18 +86,12 @@ test "a row that doubts some times points at those that are wrong" (
   blocks: BlockCount,
   has_clock: Bool,
 ) {
-  ride = ride_of(steps.filter(step => step is not :stall(_)), blocks, 0)
-  var rows = timeline.rows_of(ride.trace) else return
-  used = used_facts(ride)
-  ends_at: Size? = if has_clock { used[used.size - 1].clock_ms() } else { none }
-  if ends_at is some(ms) { clock.set(edit rows, ms) }
-  zero = if has_clock { 0 } else { used[0].clock_ms() }
-
-  lines =
-    page.printed_lines(rows, Focus {}, :timeline, ends_at)[2..].filter(line => line.contains(":"))
-  expect lines.size == rows.size
-  for at, row in rows {
-    expect has_true_time(row.point, used, zero)
+  ride = timed_ride(steps, blocks, 0, has_clock) else return
+  below_legend = page.printed_lines(ride.rows, Focus {}, :timeline, ride.ends_at)[2..]
+  lines = below_legend.filter(line => line.contains(":"))
+  expect lines.size == ride.rows.size
+  for at, row in ride.rows {
+    expect ride.has_true_time(row.point)
       or lines[..at].any(above => above.ends_with("later times are uncertain"))
       or lines[at..].any(below => below.ends_with("especially earlier ones"))
   }
@@ -96,7 +104,7 @@ fn last_point(records: [List<u8>]) -> Point? {
 
 test "a record that comes again changes no time" (steps: List<Step>, original: u16, delay: u16) {
   var records =
-    ride_of([:intact(0, :take_snapshot)] + steps, 4, 0).arrivals.map(arrival => arrival.fact.bytes)
+    ride_of([:intact(0, :take_snapshot)] + steps, 4).arrivals.map(arrival => arrival.fact.bytes)
   expected = last_point(records)
   from = Int(original) % records.size
   records.insert(from + 1 + Int(delay) % (records.size - from), records[from])
