@@ -1,5 +1,5 @@
 // Moves a timeline's times to the clock, given the time at which it ends.
-import ./timeline { Row, Time }
+import ./timeline { Row, Time, has_no_negative_time }
 
 const day_ms = 86_400_000
 
@@ -26,8 +26,8 @@ pub spec fn is_moved(row: Row, unset: Row, end: Time, ends_at: Int) -> Bool {
 
 // Takes the whole timeline. Any rows below `last intact record` share its time, so the last has it.
 pub fn set(edit rows: List<Row>, ends_at: Size) {
-  proved require rows.size > 0
-  proved require every row in rows { 0 <= row.point.time.ms <= rows[rows.size - 1].point.time.ms }
+  proved require rows.size > 0, has_no_negative_time(rows)
+  proved require every row in rows { row.point.time.ms <= rows[rows.size - 1].point.time.ms }
 
   spec length = (old rows)[(old rows).size - 1].point.time.ms
   claim if ends_at < length {

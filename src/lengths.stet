@@ -4,7 +4,7 @@ import ./ends
 import ./rules
 import ./scan
 import ./stretches { Span }
-import ./timeline { Row }
+import ./timeline { Row, has_no_negative_time }
 import ./track { Block, State }
 import ./truth { Fact }
 
@@ -20,7 +20,7 @@ pub proof fn a_length_tells_the_truth(
 ) {
   require rules.are_rows_of(rows, trace), stretches.is_stretch(rows, block, span)
   require truth.keeps_promises(ride), truth.come_from(scan.records_in(trace), ride, sources)
-  require every row in rows { row.point.time.ms >= 0 }  // As rules.time_starts_at_zero shows
+  require has_no_negative_time(rows)  // As rules.time_starts_at_zero shows
 
   spec stretch = stretches.describe(rows, block, span)
 
@@ -56,7 +56,7 @@ pub proof fn a_length_tells_the_truth(
 // For any file. No record dates the stray bytes at either end, so they could stand for any time.
 pub proof fn lost_time_leaves_a_length_open(trace: [u8], rows: [Row], block: Block, span: Span) {
   require rules.are_rows_of(rows, trace), stretches.is_stretch(rows, block, span)
-  require every row in rows { row.point.time.ms >= 0 }
+  require has_no_negative_time(rows)
 
   spec stretch = stretches.describe(rows, block, span)
   spec is_open = (span.start == 0 and scan.records_in(trace)[0].offset > 0)

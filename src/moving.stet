@@ -3,7 +3,7 @@ import ./clock
 import ./rules
 import ./scan
 import ./stretches { Span, Stretch }
-import ./timeline { Row }
+import ./timeline { Row, has_no_negative_time }
 import ./track { Block }
 import ./truth { Fact }
 
@@ -61,8 +61,7 @@ pub proof fn a_stretch_keeps_its_length(
   span: Span,
 ) {
   require clock.are_set(rows, unset, ends_at), 0 <= span.start < span.end <= rows.size <= 1 << 48
-  require every row in unset { row.point.time.ms >= 0 }
-  require every row in rows { row.point.time.ms >= 0 }
+  require has_no_negative_time(unset), has_no_negative_time(rows)
 
   spec was = stretches.describe(unset, block, span)
   spec moved = stretches.describe(rows, block, span)

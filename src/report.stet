@@ -4,7 +4,7 @@ import ./continuity { Break, Missing }
 import ./ends
 import ./focus { Focus, Period, most_blocks }
 import ./stretches { Stretch }
-import ./timeline { Cause, Fault, Row, Time }
+import ./timeline { Cause, Fault, Row, Time, has_no_negative_time }
 import ./track { Block, BlockCount }
 
 pub type View = timeline | stretches
@@ -21,15 +21,10 @@ table Origin   | doubt: Str {
 data Widths { time: Int, sequence: Int }
 data StretchWidths { from: Int, to: Int, length: Int }
 
-// Lengths are differences of times.
-pub spec fn is_printable(rows: [Row]) -> Bool {
-  every row in rows { row.point.time.ms >= 0 }
-}
-
 // Takes the whole timeline, and writes the part that's in focus. If its clock was set, `ends_at` is
 // the time that it was set to.
 pub fn write<E>(rows: [Row], focus: Focus, view: View, ends_at: Size?, add: fn([u8]) fails E) {
-  proved require is_printable(rows)
+  proved require has_no_negative_time(rows)
 
   add(legend(view, ends_at))
   match view {
@@ -56,7 +51,7 @@ fn legend(view: View, ends_at: Size?) -> Text {
 
 // Time runs down the page, and each block has a column.
 fn write_timeline<E>(rows: [Row], focus: Focus, ends_at: Size?, add: fn([u8]) fails E) {
-  proved require is_printable(rows)
+  proved require has_no_negative_time(rows)
 
   (start, end) = focus.window(rows)
   window = rows[start..end]
@@ -167,7 +162,7 @@ fn symbol(row: Row, block: Block) -> Str {
 // The stretches are worked out twice, to fit the columns and to print them. All of them at once
 // could take many times the memory of the rows.
 fn write_stretches<E>(rows: [Row], focus: Focus, ends_at: Size?, add: fn([u8]) fails E) {
-  proved require is_printable(rows)
+  proved require has_no_negative_time(rows)
 
   var widths = StretchWidths { from: "from".size, to: "to".size, length: "length".size }
   var has_uncertain_time = false
@@ -184,7 +179,7 @@ fn write_stretches<E>(rows: [Row], focus: Focus, ends_at: Size?, add: fn([u8]) f
 }
 
 fn for_each_stretch<E>(rows: [Row], focus: Focus, visit: fn(Block, Stretch) fails E) {
-  proved require is_printable(rows)
+  proved require has_no_negative_time(rows)
 
   for block in focus.blocks_shown(most_blocks(rows)) {
     for span in stretches.spans_of(rows, block, focus.period) {

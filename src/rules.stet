@@ -2,7 +2,7 @@
 import ./model { Line }
 import ./scan
 import ./selection { Used }
-import ./timeline { Row }
+import ./timeline { Row, has_no_negative_time }
 import ./track { Occupancy }
 
 // Whether these are the rows of the trace. No list in a running program is longer than this.
@@ -54,7 +54,7 @@ pub proof fn time_starts_at_zero(trace: [u8], rows: [Row]) {
   require are_rows_of(rows, trace)
 
   claim rows.size > 0 and rows[0].point.time == timeline.Time { ms: 0, is_uncertain: false }
-  claim every row in rows { row.point.time.ms >= 0 }
+  claim has_no_negative_time(rows)
 
   the_rows_span_the_records(trace, rows, 0)
 }

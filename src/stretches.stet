@@ -1,7 +1,7 @@
 // Divides a block's timeline into stretches, in each of which it has one state.
 import ./ends
 import ./focus { Period }
-import ./timeline { Row, Time }
+import ./timeline { Row, Time, has_no_negative_time }
 import ./track { Block, State }
 
 // A stretch's own rows are those in start..end.
@@ -64,7 +64,7 @@ pub fn Span.closing(self, row_count: Size) -> Int { min(@end, row_count - 1) }
 
 pub fn describe(rows: [Row], block: Block, span: Span) -> Stretch {
   require 0 <= span.start < span.end <= rows.size
-  proved require every row in rows { row.point.time.ms >= 0 }
+  proved require has_no_negative_time(rows)
 
   (first, closing) = (rows[span.start], rows[span.closing(rows.size)])
   (from, to) = (first.point.time, closing.point.time)

@@ -22,6 +22,11 @@ pub fn Row.state(self, block: Block) -> State? {
   (try @occupancy).state(block)
 }
 
+// Code that subtracts one row's time from another's needs this, so that it can't overflow.
+pub spec fn has_no_negative_time(rows: [Row]) -> Bool {
+  every row in rows { row.point.time.ms >= 0 }
+}
+
 pub type Cause =
   | snapshot
   | change(block: Block, state: State)
