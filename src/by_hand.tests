@@ -4,6 +4,7 @@ import ./clock
 import ./focus { Focus, Period }
 import ./page { printed_lines }
 import ./report
+import ./request { Request }
 import ./simulator { Step, ride_of }
 import ./timeline { Row }
 import ./track { Block, BlockCount, all_blocks }
@@ -197,7 +198,7 @@ test "both views are what the whole timeline gives by hand" (
   days_early: u8,
 ) {
   var rows = timeline.rows_of(ride_of(steps, block_count).trace) else return
-  var whole = printed_lines(rows, Focus {}, :timeline)[2..].filter_map(line => read_line(line))
+  var whole = printed_lines(rows)[2..].filter_map(line => read_line(line))
   ends_at = clock_start.map(start => start + rows[rows.size - 1].point.time.ms)
   if ends_at is some(ms) {
     clock.set(edit rows, ms)
@@ -229,9 +230,9 @@ test "both views are what the whole timeline gives by hand" (
     }
 
     expect wanted.refusal(rows) is none
-    expect printed_lines(rows, wanted, :timeline, ends_at)[2..]
+    expect printed_lines(rows, Request { focus: wanted, view: :timeline, ends_at })[2..]
       == timeline_by_hand(whole, wanted, ends_at)
-    expect printed_lines(rows, wanted, :stretches, ends_at)[1..]
+    expect printed_lines(rows, Request { focus: wanted, view: :stretches, ends_at })[1..]
       == stretches_by_hand(whole, wanted, ends_at)
   }
 }

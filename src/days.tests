@@ -5,7 +5,8 @@ import ./clock
 import ./focus { Focus, Period }
 import ./main { too_early_text }
 import ./page
-import ./report { View }
+import ./report
+import ./request { Request, View }
 import ./timeline { Point, Row, Time }
 import ./track
 
@@ -54,7 +55,7 @@ test "a period is on the last day that has its time, or the page says which day 
 ) {
   (ends_at, time) = (max(end.total(), asked.total()), min(end.total(), asked.total()))
   period = each(Period { from: time }, Period { to: time }, Period { from: time, to: ends_at })
-  text = page.printed(quiet_rows(ends_at), Focus { period }, view, ends_at)
+  text = page.printed(quiet_rows(ends_at), Request { focus: Focus { period }, view, ends_at })
 
   offered = time_after(text, "\n{report.ms_text(time)} comes again at ")
   latest = offered else time

@@ -1,8 +1,8 @@
 // Compares the timeline of a simulated ride with what really happened on it.
 import ./clock
 import ./expected_rows { Reading, expected_readings, used_facts }
-import ./focus { Focus }
 import ./page
+import ./request { Request }
 import ./simulator { Fact, Step, ride_of }
 import ./timeline { Point, Row }
 import ./track { BlockCount }
@@ -87,7 +87,7 @@ test "a row that doubts some times points at those that are wrong" (
   has_clock: Bool,
 ) {
   ride = timed_ride(steps, blocks, 0, has_clock) else return
-  below_legend = page.printed_lines(ride.rows, Focus {}, :timeline, ride.ends_at)[2..]
+  below_legend = page.printed_lines(ride.rows, Request { ends_at: ride.ends_at })[2..]
   lines = below_legend.filter(line => line.contains(":"))
   expect lines.size == ride.rows.size
   for at, row in ride.rows {

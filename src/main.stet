@@ -12,7 +12,8 @@ import ./clock
 import ./ends
 import ./focus { Focus, Period, Refusal }
 import ./picking
-import ./report { View }
+import ./report
+import ./request { Request }
 import ./rules
 import ./timeline
 import ./track { Block }
@@ -33,6 +34,13 @@ Options is cli.Cli {
   from as "--from TIME",
   to as "--to TIME",
   ends_at as "--ends-at TIME"
+}
+
+// The order of these decides which mistake is named, if there are several.
+fn Options.request(self) -> Request {
+  ends_at = @end_time()
+  focus = @focus()
+  Request { focus, view: if @stretches { :stretches } else { :timeline }, ends_at }
 }
 
 fn Options.end_time(self) -> Size? { @ends_at.map(time => read_time("--ends-at", time)) }
@@ -102,14 +110,16 @@ fn main() -> u8 {
   // The timeline is of the bytes that were read, and its rows are the ones that are printed, with
   // the clock set as the options asked.
   claim before timeline.rows_of(trace) { last read_trace(_) returned read and read == trace }
-  claim before report.write(rows, _, _, end, _) {
-    (last Options.end_time(_) returned asked and asked == end)
-      and (last timeline.rows_of(_) returned some(found) and clock.are_set(rows, found, end))
+  claim before report.write(rows, request, _) {
+    (last Options.end_time(_) returned asked and asked == request.ends_at)
+      and (last timeline.rows_of(_) returned some(found)
+        and clock.are_set(rows, found, request.ends_at))
   }
 
   // What's printed is what the options picked, and never something that was refused.
-  claim before report.write(rows, picked, _, _, _) {
-    (last Options.focus(_) returned asked and asked == picked) and picked.refusal(rows) is none
+  claim before report.write(rows, request, _) {
+    (last Options.focus(_) returned asked and asked == request.focus)
+      and request.focus.refusal(rows) is none
   }
 
   // Nothing ends the program early with a code of its own, which these claims wouldn't see.
@@ -144,34 +154,32 @@ fn main() -> u8 {
     return if e.reason is :help { print_help(e.help) } else { cli.report(e) }
   }
 
-  ends_at = options.end_time() catch e { return cli.report(e) }
-  wanted = options.focus() catch e { return cli.report(e) }
+  request = options.request() catch e { return cli.report(e) }
   trace = read_trace(options.file) catch e { return io.report(2, "ridetrace: {e}") }
   var rows = timeline.rows_of(trace)
     else return io.report(2, "ridetrace: no intact record in {trace.size} bytes of input")
 
   proof rules.time_starts_at_zero(trace, rows)
-  if ends_at is some(ms) {
+  if request.ends_at is some(ms) {
     proof rules.time_ends_at_the_last_record(trace, rows)
     clock.set(edit rows, ms) catch e { return io.report(2, "ridetrace: {too_early_text(e)}") }
   }
 
-  if wanted.refusal(rows) is some(refusal) {
+  if request.focus.refusal(rows) is some(refusal) {
     Log.line("ridetrace: {refusal_text(refusal)}")
-    if ends_at is not none and refusal.gives_time() and ends.is_end_damaged(rows) {
+    if request.ends_at is not none and refusal.gives_time() and ends.is_end_damaged(rows) {
       Log.line(system.unquoted_line(report.damaged_end_warning))
     }
 
     return 2
   }
 
-  view: View = if options.stretches { :stretches } else { :timeline }
-  io.with_stdout(add => report.write(rows, wanted, view, ends_at, add)) catch e {
+  io.with_stdout(add => report.write(rows, request, add)) catch e {
     return io.report(3, "ridetrace: the timeline is incomplete: {e}")
   }
 
   if rows.any(row => row.cause is :fault(_)) {
-    are_all_shown = view is :timeline and not wanted.period.is_given()
+    are_all_shown = request.view is :timeline and not request.focus.period.is_given()
     return io.report(1, "ridetrace: {faults_text(are_all_shown)}")
   }
 

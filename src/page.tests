@@ -1,14 +1,14 @@
 // Gathers what report.write prints, for the tests that don't run main.
-import ./focus { Focus }
-import ./report { View }
+import ./report
+import ./request { Request }
 import ./timeline { Row }
 
-pub fn printed(rows: [Row], focus: Focus, view: View, ends_at: Size? = none) -> Text {
+pub fn printed(rows: [Row], request: Request = Request {}) -> Text {
   var output = List<u8>()
-  report.write(rows, focus, view, ends_at, piece => output.extend(piece))
+  report.write(rows, request, piece => output.extend(piece))
   output.utf8_lossy()
 }
 
-pub fn printed_lines(rows: [Row], focus: Focus, view: View, ends_at: Size? = none) -> List<Text> {
-  printed(rows, focus, view, ends_at).lines().map(line => "{line}")
+pub fn printed_lines(rows: [Row], request: Request = Request {}) -> List<Text> {
+  printed(rows, request).lines().map(line => "{line}")
 }

@@ -2,79 +2,73 @@
 import ./clock
 import ./continuity { Break, Missing }
 import ./ends
-import ./focus { Focus, Period, most_blocks }
+import ./focus { Focus, most_blocks }
+import ./request { Request }
 import ./stretches { Stretch }
 import ./timeline { Cause, Fault, Row, Time, has_no_negative_time }
 import ./track { Block, BlockCount }
 
-pub type View = timeline | stretches
-
 pub const damaged_end_warning =
   "The trace's end is damaged or cut off, so all times may be too late."
-
-// Where times are counted from. Lost time spoils those on its far side.
-table Origin   | doubt: Str {
-  first_record | "later times are uncertain"
-  last_record  | "all times are uncertain, especially earlier ones"
-}
 
 data Widths { time: Int, sequence: Int }
 data StretchWidths { from: Int, to: Int, length: Int }
 
-// Takes the whole timeline, and writes the part that's in focus. If its clock was set, `ends_at` is
-// the time that it was set to.
-pub fn write<E>(rows: [Row], focus: Focus, view: View, ends_at: Size?, add: fn([u8]) fails E) {
+// Takes the whole timeline, with its clock already set if the request has one, and writes the part
+// that's in focus.
+pub fn write<E>(rows: [Row], request: Request, add: fn([u8]) fails E) {
   proved require has_no_negative_time(rows)
 
-  add(legend(view, ends_at))
-  match view {
-    :timeline => write_timeline(rows, focus, ends_at, add)
-    :stretches => write_stretches(rows, focus, ends_at, add)
+  add(legend(request))
+  match request.view {
+    :timeline => write_timeline(rows, request, add)
+    :stretches => write_stretches(rows, request, add)
   }
 }
 
-fn legend(view: View, ends_at: Size?) -> Text {
-  origin = match ends_at {
+fn legend(request: Request) -> Text {
+  about_times = match request.ends_at {
     some(ms) => "The last intact record is set to {ms_text(ms)}."
     none => "Times count from the first intact record."
   }
 
-  match view {
+  match request.view {
     :timeline => """
       # occupied   . clear   ? unknown   ~ uncertain time
-      Each row holds until the next. {origin}
+      Each row holds until the next. {about_times}
 
       """
-    :stretches => "{origin} ~ marks an uncertain time or length.\n"
+    :stretches => "{about_times} ~ marks an uncertain time or length.\n"
   }
 }
 
 // Time runs down the page, and each block has a column.
-fn write_timeline<E>(rows: [Row], focus: Focus, ends_at: Size?, add: fn([u8]) fails E) {
+fn write_timeline<E>(rows: [Row], request: Request, add: fn([u8]) fails E) {
   proved require has_no_negative_time(rows)
 
+  focus = request.focus
   (start, end) = focus.window(rows)
   window = rows[start..end]
   widths = widths_for(window, focus)
   has_uncertain_time = window.any(row => row.point.time.is_uncertain and focus.keeps(row))
-  add(warnings(rows, focus.period, has_uncertain_time, ends_at))
+  add(warnings(rows, request, has_uncertain_time))
 
-  origin: Origin = if ends_at is none { :first_record } else { :last_record }
   var headed: BlockCount? = none
   for row in window {
     if not focus.keeps(row) { continue }
     blocks = focus.blocks_shown(row.point.block_count)
     if headed != row.point.block_count { add("\n{heading(blocks, widths)}\n") }
     headed = row.point.block_count
-    add("{row_text(row, blocks, widths, origin)}\n")
+    add("{row_columns(row, blocks, widths)}  {cause_text(row.cause, request)}\n")
   }
 }
 
 // The lines under the legend. Takes the whole timeline, and whether a time that's picked has a `~`.
-fn warnings(rows: [Row], period: Period, has_uncertain_time: Bool, ends_at: Size?) -> Text {
+fn warnings(rows: [Row], request: Request, has_uncertain_time: Bool) -> Text {
+  period = request.focus.period
   var lines = ""
   if period.is_given() and has_uncertain_time { lines.add(period_warning(rows)) }
-  end = ends_at else return lines
+  end = request.ends_at else return lines
   if ends.is_end_damaged(rows) { lines.add("{damaged_end_warning}\n") }
   if (period.from else period.to) is some(asked)
       and clock.last_recurrence(asked, end) is some(again) {
@@ -112,10 +106,8 @@ fn heading(blocks: [Block], widths: Widths) -> Text {
   columns("time", "record", numbers, widths)
 }
 
-fn row_text(row: Row, blocks: [Block], widths: Widths, origin: Origin) -> Text {
-  states = occupancy_text(row, blocks)
-  start = columns(time_text(row.point.time), "{row.point.sequence}", states, widths)
-  "{start}  {cause_text(row.cause, origin)}"
+fn row_columns(row: Row, blocks: [Block], widths: Widths) -> Text {
+  columns(time_text(row.point.time), "{row.point.sequence}", occupancy_text(row, blocks), widths)
 }
 
 fn occupancy_text(row: Row, blocks: [Block]) -> Text {
@@ -161,21 +153,25 @@ fn symbol(row: Row, block: Block) -> Str {
 
 // The stretches are worked out twice, to fit the columns and to print them. All of them at once
 // could take many times the memory of the rows.
-fn write_stretches<E>(rows: [Row], focus: Focus, ends_at: Size?, add: fn([u8]) fails E) {
+fn write_stretches<E>(rows: [Row], request: Request, add: fn([u8]) fails E) {
   proved require has_no_negative_time(rows)
 
   var widths = StretchWidths { from: "from".size, to: "to".size, length: "length".size }
   var has_uncertain_time = false
-  for_each_stretch(rows, focus, (_, stretch) => {
+  for_each_stretch(rows, request.focus, (_, stretch) => {
     widths.from = max(widths.from, time_text(stretch.from).size)
     widths.to = max(widths.to, time_text(stretch.to).size)
     widths.length = max(widths.length, time_text(stretch.length).size)
     if stretch.to.is_uncertain { has_uncertain_time = true }
   })
 
-  add(warnings(rows, focus.period, has_uncertain_time, ends_at))
+  add(warnings(rows, request, has_uncertain_time))
   add("\n{stretch_columns("block", "from", "to", "state", "length", widths)}\n")
-  for_each_stretch(rows, focus, (block, stretch) => add("{stretch_text(block, stretch, widths)}\n"))
+  for_each_stretch(
+    rows,
+    request.focus,
+    (block, stretch) => add("{stretch_text(block, stretch, widths)}\n"),
+  )
 }
 
 fn for_each_stretch<E>(rows: [Row], focus: Focus, visit: fn(Block, Stretch) fails E) {
@@ -217,27 +213,33 @@ pub fn time_text(time: Time) -> Text {
 // A time that an option could give, which has no mark.
 pub fn ms_text(ms: Int) -> Text { time_text(Time { ms, is_uncertain: false }) }
 
-fn cause_text(cause: Cause, origin: Origin) -> Text {
+fn cause_text(cause: Cause, request: Request) -> Text {
   match cause {
     :snapshot => "snapshot"
     :change(block, state) => "block {block} {state.name}"
     :no_snapshot_yet => "no snapshot yet"
     :last_record => "last intact record"
-    :fault(fault) => fault_text(fault, origin)
+    :fault(:broken(found)) if found.loses_time() => "{break_text(found)}, so {doubt(request)}"
+    :fault(fault) => fault_text(fault)
   }
 }
 
-fn fault_text(fault: Fault, origin: Origin) -> Text {
+// Lost time spoils the times on its far side from where they're counted.
+fn doubt(request: Request) -> Str {
+  match request.ends_at {
+    none => "later times are uncertain"
+    some(_) => "all times are uncertain, especially earlier ones"
+  }
+}
+
+fn fault_text(fault: Fault) -> Text {
   match fault {
     :unreadable(offset, size) => "{size.with_noun("unreadable byte")} at offset {offset}"
     :stale(offset, count) =>
       "{count.with_noun("late or repeated record")} at offset {offset}, left out"
     :cut_off(offset) => "the file is cut off in the record at offset {offset}"
     :contradicted(sequence) => "record {sequence} shows that a change went unrecorded"
-    :broken(found) => {
-      warning = if found.loses_time() { ", so {origin.doubt}" } else { "" }
-      "{break_text(found)}{warning}"
-    }
+    :broken(found) => break_text(found)
   }
 }
 

@@ -4,7 +4,7 @@ import ./record { Record }
 import ./track { Occupancy }
 
 fn below_legend(rows: [Row]) -> Text {
-  page.printed(rows, Focus {}, :timeline).trim_prefix(legend(:timeline, none)).trim_prefix("\n")
+  page.printed(rows).trim_prefix(legend(Request {})).trim_prefix("\n")
 }
 
 fn table_of(records: [Record]) -> Text {
@@ -59,7 +59,7 @@ fn expect_reads_back(rows: [Row]) {
     digits = row.occupancy.map(known => known.bits.to_radix(2, 64)) else "?".repeat(64)
     marks = digits.replace("1", "#").replace("0", ".").bytes.reversed()
     expect words[2..count + 2].join("").bytes == marks[..count]
-    expect words[count + 2..].join(" ") == cause_text(row.cause, :first_record)
+    expect words[count + 2..].join(" ") == cause_text(row.cause, Request {})
     if row.cause is :change(block, state) {
       expect line.ends_with("  block {block} {if state is :clear { "clear" } else { "occupied" }}")
     }
@@ -134,12 +134,10 @@ test "a new number of blocks gets a new heading" {
 }
 
 test "each other fault has its own words" {
-  expect fault_text(:unreadable(48, 1), :first_record) == "1 unreadable byte at offset 48"
-  expect fault_text(:stale(9600, 1200), :first_record)
-    == "1,200 late or repeated records at offset 9600, left out"
-  expect fault_text(:cut_off(72), :first_record) == "the file is cut off in the record at offset 72"
-  expect fault_text(:contradicted(9), :first_record)
-    == "record 9 shows that a change went unrecorded"
+  expect fault_text(:unreadable(48, 1)) == "1 unreadable byte at offset 48"
+  expect fault_text(:stale(9600, 1200)) == "1,200 late or repeated records at offset 9600, left out"
+  expect fault_text(:cut_off(72)) == "the file is cut off in the record at offset 72"
+  expect fault_text(:contradicted(9)) == "record 9 shows that a change went unrecorded"
   expect break_text(:overdue) == "the next record is overdue"
   expect break_text(:restarted) == "the controller restarted"
 }
