@@ -3,7 +3,7 @@
 import ./clock
 import ./focus { Focus, Period }
 import ./page { printed_lines }
-import ./report
+import ./report/words { ms_text, time_text }
 import ./request { Request }
 import ./simulator { Step, ride_of }
 import ./timeline { Row }
@@ -42,7 +42,7 @@ fn moved_by_hand(whole: [Line], ends_at: Int) -> List<Line> {
       "so later times are uncertain",
       "so all times are uncertain, especially earlier ones",
     )
-    Line { ..line, time: report.time_text(timeline.Time { ms, is_uncertain }), words }
+    Line { ..line, time: time_text(timeline.Time { ms, is_uncertain }), words }
   })
 }
 
@@ -81,7 +81,7 @@ fn clock_warnings(whole: [Line], period: Period, ends_at: Int?) -> List<Text> {
   var again = asked
   while again + day <= end { again += day }
   if again > asked {
-    (first, second) = (report.ms_text(asked), report.ms_text(again))
+    (first, second) = (ms_text(asked), ms_text(again))
     lines.push("{first} comes again at {second}, so this may not be the day you asked for.")
   }
 
@@ -143,7 +143,7 @@ fn entries_for(whole: [Line], block: Block) -> List<Entry> {
         "." => "clear"
         else => "unknown"
       },
-      length: report.time_text(timeline.Time { ms, is_uncertain }),
+      length: time_text(timeline.Time { ms, is_uncertain }),
       suffix: if is_exact { "" } else { " or more" },
     })
   }

@@ -5,7 +5,7 @@ import ./clock
 import ./focus { Focus, Period }
 import ./main { too_early_text }
 import ./page
-import ./report
+import ./report/words { ms_text }
 import ./request { Request, View }
 import ./timeline { Point, Row, Time }
 import ./track
@@ -57,7 +57,7 @@ test "a period is on the last day that has its time, or the page says which day 
   period = each(Period { from: time }, Period { to: time }, Period { from: time, to: ends_at })
   text = page.printed(quiet_rows(ends_at), Request { focus: Focus { period }, view, ends_at })
 
-  offered = time_after(text, "\n{report.ms_text(time)} comes again at ")
+  offered = time_after(text, "\n{ms_text(time)} comes again at ")
   latest = offered else time
   expect latest % day == time % day and latest <= ends_at < latest + day
   expect offered != time

@@ -13,6 +13,7 @@ import ./ends
 import ./focus { Focus, Period, Refusal }
 import ./picking
 import ./report
+import ./report/words
 import ./request { Request }
 import ./rules
 import ./timeline
@@ -74,15 +75,15 @@ fn refusal_text(refusal: Refusal) -> LogLine {
   match refusal {
     :no_such_block(block) => "--blocks lists block {block}, which the trace doesn't have"
     :starts_too_late(last) =>
-      "--from is after the last row, which is at {system.unquoted_line(report.time_text(last))}"
+      "--from is after the last row, which is at {system.unquoted_line(words.time_text(last))}"
     :ends_too_early(first) =>
-      "--to is before the first row, which is at {system.unquoted_line(report.time_text(first))}"
+      "--to is before the first row, which is at {system.unquoted_line(words.time_text(first))}"
   }
 }
 
 pub fn too_early_text(refusal: clock.TooEarly) -> LogLine {
-  earliest = system.unquoted_line(report.ms_text(refusal.earliest_ms))
-  later_day = system.unquoted_line(report.ms_text(refusal.later_day_ms))
+  earliest = system.unquoted_line(words.ms_text(refusal.earliest_ms))
+  later_day = system.unquoted_line(words.ms_text(refusal.later_day_ms))
   advice: LogLine = "if the trace ran past midnight, give {later_day}"
   "--ends-at would put the first row before 0:00:00.000, so it has to be {earliest} or later; {advice}"
 }

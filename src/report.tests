@@ -1,6 +1,7 @@
 import ./controller { change, snapshot, trace_of }
 import ./page
 import ./record { Record }
+import ./timeline { Time }
 import ./track { Occupancy }
 
 fn below_legend(rows: [Row]) -> Text {
@@ -91,12 +92,6 @@ test "each block of each size of ride has its own column" {
   expect_reads_back(rows)
 }
 
-test "times are exact to the millisecond" {
-  expect time_text(Time { ms: 0, is_uncertain: false }) == "0:00:00.000"
-  expect time_text(Time { ms: 3_723_045, is_uncertain: true }) == "~1:02:03.045"
-  expect time_text(Time { ms: 363_599_999, is_uncertain: false }) == "100:59:59.999"
-}
-
 test "gaps, short and long" {
   records = [
     snapshot(1, 0, 0b1001),
@@ -131,13 +126,4 @@ test "a new number of blocks gets a new heading" {
     ~0:00:00.005       2   #  .  .  .  .  .  .  .  .  #  last intact record
 
     """
-}
-
-test "each other fault has its own words" {
-  expect fault_text(:unreadable(48, 1)) == "1 unreadable byte at offset 48"
-  expect fault_text(:stale(9600, 1200)) == "1,200 late or repeated records at offset 9600, left out"
-  expect fault_text(:cut_off(72)) == "the file is cut off in the record at offset 72"
-  expect fault_text(:contradicted(9)) == "record 9 shows that a change went unrecorded"
-  expect break_text(:overdue) == "the next record is overdue"
-  expect break_text(:restarted) == "the controller restarted"
 }
