@@ -9,10 +9,10 @@ import system
 import tasks
 import ./arguments
 import ./clock
-import ./ends
 import ./focus { Focus, Period, Refusal }
 import ./picking
 import ./report
+import ./report/warnings
 import ./report/words
 import ./request { Request }
 import ./rules
@@ -168,8 +168,8 @@ fn main() -> u8 {
 
   if request.focus.refusal(rows) is some(refusal) {
     Log.line("ridetrace: {refusal_text(refusal)}")
-    if request.ends_at is not none and refusal.gives_time() and ends.is_end_damaged(rows) {
-      Log.line(system.unquoted_line(report.damaged_end_warning))
+    if refusal.gives_time() and warnings.of_damaged_end(rows, request) is some(warning) {
+      Log.line(system.unquoted_line(warning))
     }
 
     return 2

@@ -1,15 +1,11 @@
 // Lays the timeline or its stretches out as text.
-import ./clock
-import ./ends
 import ./focus { Focus, most_blocks }
+import ./report/warnings
 import ./report/words { cause_text, ms_text, time_text }
 import ./request { Request }
 import ./stretches { Stretch }
 import ./timeline { Row, has_no_negative_time }
 import ./track { Block, BlockCount }
-
-pub const damaged_end_warning =
-  "The trace's end is damaged or cut off, so all times may be too late."
 
 data Widths { time: Int, sequence: Int }
 data StretchWidths { from: Int, to: Int, length: Int }
@@ -51,7 +47,7 @@ fn write_timeline<E>(rows: [Row], request: Request, add: fn([u8]) fails E) {
   window = rows[start..end]
   widths = widths_for(window, focus)
   has_uncertain_time = window.any(row => row.point.time.is_uncertain and focus.keeps(row))
-  add(warnings(rows, request, has_uncertain_time))
+  add(warnings.under_legend(rows, request, has_uncertain_time))
 
   var headed: BlockCount? = none
   for row in window {
@@ -61,31 +57,6 @@ fn write_timeline<E>(rows: [Row], request: Request, add: fn([u8]) fails E) {
     headed = row.point.block_count
     add("{row_columns(row, blocks, widths)}  {cause_text(row.cause, request)}\n")
   }
-}
-
-// The lines under the legend. Takes the whole timeline, and whether a time that's picked has a `~`.
-fn warnings(rows: [Row], request: Request, has_uncertain_time: Bool) -> Text {
-  period = request.focus.period
-  var lines = ""
-  if period.is_given() and has_uncertain_time { lines.add(period_warning(rows)) }
-  end = request.ends_at else return lines
-  if ends.is_end_damaged(rows) { lines.add("{damaged_end_warning}\n") }
-  if (period.from else period.to) is some(asked)
-      and clock.last_recurrence(asked, end) is some(again) {
-    lines.add(day_warning(asked, again))
-  }
-
-  lines
-}
-
-fn day_warning(asked: Int, again: Int) -> Text {
-  "{ms_text(asked)} comes again at {ms_text(again)}, so this may not be the day you asked for.\n"
-}
-
-fn period_warning(rows: [Row]) -> Text {
-  last_certain = rows.last_where(row => not row.point.time.is_uncertain)
-  times = last_certain.map(row => "Times after {time_text(row.point.time)}") else "All times"
-  "{times} are uncertain, so this may not be the period you asked for.\n"
 }
 
 fn widths_for(rows: [Row], focus: Focus) -> Widths {
@@ -165,7 +136,7 @@ fn write_stretches<E>(rows: [Row], request: Request, add: fn([u8]) fails E) {
     if stretch.to.is_uncertain { has_uncertain_time = true }
   })
 
-  add(warnings(rows, request, has_uncertain_time))
+  add(warnings.under_legend(rows, request, has_uncertain_time))
   add("\n{stretch_columns("block", "from", "to", "state", "length", widths)}\n")
   for_each_stretch(
     rows,
