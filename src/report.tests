@@ -1,6 +1,7 @@
 import ./controller { change, snapshot, trace_of }
 import ./page
 import ./record { Record }
+import ./report/words { cause_text }
 import ./timeline { Time }
 import ./track { Occupancy }
 
