@@ -1,10 +1,76 @@
-// Reads the values of the command's options.
+// Declares the command's options, reads them and checks them. The comments on Options are the text
+// of --help.
+import cli
+import io
+import ./focus { Focus, Period }
+import ./picking
+import ./request { Request }
 import ./track { Block, all_blocks }
 
 const max_hour_digits = 9
 
+// Prints a ride controller's trace as a timeline of which blocks of track were occupied.
+pub data Options {
+  file: cli.FileOrDash?,  // the trace, or - for standard input, which is the default
+  blocks: Text?,          // show only these blocks, as in 2,5-7
+  from: Text?,            // start at this time, as in 1:02:03 or 1:02:03.456
+  to: Text?,              // end at this time
+  stretches: Bool,        // list how long each block was occupied, clear or unknown
+  ends_at: Text?,         // show clock times, with the last intact record at this time
+}
+
+pub Options is cli.Cli {
+  file as "FILE",
+  blocks as "--blocks LIST",
+  from as "--from TIME",
+  to as "--to TIME",
+  ends_at as "--ends-at TIME"
+}
+
+// Fails if the command line is wrong, or asks for help.
+pub fn read() -> Options { cli.read<Options>("ridetrace", prints_help: false) }
+
+// The library would print it too, but exits with 101 if it's lost.
+pub fn print_help(lines: [LogLine]) {
+  io.with_stdout(add => for line in lines { add("{line.unquoted()}\n") })
+}
+
+// The order of these decides which mistake is named, if there are several.
+pub fn Options.request(self) -> Request {
+  ends_at = @end_time()
+  focus = @focus()
+  Request { focus, view: if @stretches { :stretches } else { :timeline }, ends_at }
+}
+
+fn Options.end_time(self) -> Size? { @ends_at.map(time => read_time("--ends-at", time)) }
+
+fn Options.focus(self) -> Focus {
+  claim if succeeds { picking.runs_forward(result.period) }
+
+  blocks = @blocks.map(list => read_blocks(list))
+  from = @from.map(time => read_time("--from", time))
+  to = @to.map(time => read_time("--to", time))
+  if from is some(start) and to is some(end) and start > end {
+    fail cli.invalid("ridetrace", "--from is after --to")
+  }
+
+  Focus { blocks, period: Period { from, to } }
+}
+
+fn read_blocks(list: Str) -> List<Block> {
+  parse_blocks(list) else fail cli.invalid(
+    "ridetrace",
+    "--blocks has to list numbers from 1 to 64 and rising ranges, such as 2,5-7",
+  )
+}
+
+fn read_time(option: LogLine, time: Str) -> Size {
+  parse_time(time)
+    else fail cli.invalid("ridetrace", "{option} has to be a time, as H:MM:SS or H:MM:SS.mmm")
+}
+
 // Reads a list such as 5-7,2, and returns each of its blocks once, in rising order.
-pub fn parse_blocks(text: Str) -> List<Block>? {
+fn parse_blocks(text: Str) -> List<Block>? {
   var ranges = List<(Block, Block)>()
   for item in text.split(',') {
     (first, last) = item.cut('-')

@@ -7,69 +7,14 @@ import cli
 import io
 import system
 import tasks
-import ./arguments
+import ./arguments { Options }
 import ./clock
-import ./focus { Focus, Period, Refusal }
-import ./picking
+import ./focus { Focus, Refusal }
 import ./report
 import ./report/warnings
 import ./report/words
-import ./request { Request }
 import ./rules
 import ./timeline
-import ./track { Block }
-
-// Prints a ride controller's trace as a timeline of which blocks of track were occupied.
-data Options {
-  file: cli.FileOrDash?,  // the trace, or - for standard input, which is the default
-  blocks: Text?,          // show only these blocks, as in 2,5-7
-  from: Text?,            // start at this time, as in 1:02:03 or 1:02:03.456
-  to: Text?,              // end at this time
-  stretches: Bool,        // list how long each block was occupied, clear or unknown
-  ends_at: Text?,         // show clock times, with the last intact record at this time
-}
-
-Options is cli.Cli {
-  file as "FILE",
-  blocks as "--blocks LIST",
-  from as "--from TIME",
-  to as "--to TIME",
-  ends_at as "--ends-at TIME"
-}
-
-// The order of these decides which mistake is named, if there are several.
-fn Options.request(self) -> Request {
-  ends_at = @end_time()
-  focus = @focus()
-  Request { focus, view: if @stretches { :stretches } else { :timeline }, ends_at }
-}
-
-fn Options.end_time(self) -> Size? { @ends_at.map(time => read_time("--ends-at", time)) }
-
-fn Options.focus(self) -> Focus {
-  claim if succeeds { picking.runs_forward(result.period) }
-
-  blocks = @blocks.map(list => read_blocks(list))
-  from = @from.map(time => read_time("--from", time))
-  to = @to.map(time => read_time("--to", time))
-  if from is some(start) and to is some(end) and start > end {
-    fail cli.invalid("ridetrace", "--from is after --to")
-  }
-
-  Focus { blocks, period: Period { from, to } }
-}
-
-fn read_blocks(list: Str) -> List<Block> {
-  arguments.parse_blocks(list) else fail cli.invalid(
-    "ridetrace",
-    "--blocks has to list numbers from 1 to 64 and rising ranges, such as 2,5-7",
-  )
-}
-
-fn read_time(option: LogLine, time: Str) -> Size {
-  arguments.parse_time(time)
-    else fail cli.invalid("ridetrace", "{option} has to be a time, as H:MM:SS or H:MM:SS.mmm")
-}
 
 fn refusal_text(refusal: Refusal) -> LogLine {
   match refusal {
@@ -97,15 +42,6 @@ fn faults_text(are_all_shown: Bool) -> LogLine {
 }
 
 fn read_trace(file: cli.FileOrDash?) -> List<u8> { io.reader_or_stdin(file?.path()).read_all() }
-
-// The library would print it too, but exits with 101 if it's lost.
-fn print_help(lines: [LogLine]) -> u8 {
-  io.with_stdout(add => for line in lines { add("{line.unquoted()}\n") }) catch e {
-    return io.report(3, "ridetrace: the help is incomplete: {e}")
-  }
-
-  0
-}
 
 fn main() -> u8 {
   // The timeline is of the bytes that were read, and its rows are the ones that are printed, with
@@ -151,8 +87,13 @@ fn main() -> u8 {
     }
   }
 
-  options = cli.read<Options>("ridetrace", prints_help: false) catch e {
-    return if e.reason is :help { print_help(e.help) } else { cli.report(e) }
+  options = arguments.read() catch e {
+    if e.reason is not :help { return cli.report(e) }
+    arguments.print_help(e.help) catch lost {
+      return io.report(3, "ridetrace: the help is incomplete: {lost}")
+    }
+
+    return 0
   }
 
   request = options.request() catch e { return cli.report(e) }
