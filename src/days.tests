@@ -3,7 +3,7 @@
 import ./arguments
 import ./clock
 import ./focus { Focus, Period }
-import ./main { too_early_text }
+import ./messages
 import ./page
 import ./report/words { ms_text }
 import ./request { Request, View }
@@ -40,7 +40,7 @@ test "a refusal's advice keeps the time of day, on the first day that's accepted
 ) {
   var rows = quiet_rows(length.total())
   clock.set(edit rows, given.total()) catch e {
-    advice = time_after("{too_early_text(e)}", "past midnight, give ")
+    advice = time_after("{messages.too_early(e)}", "past midnight, give ")
     expect advice is some(ms) and ms % day == given.ms and ms - day < length.total() <= ms
     return
   }

@@ -5,41 +5,19 @@ must only panic explicitly
 
 import cli
 import io
-import system
 import tasks
 import ./arguments { Options }
 import ./clock
-import ./focus { Focus, Refusal }
+import ./focus { Focus }
+import ./messages
 import ./report
-import ./report/warnings
-import ./report/words
 import ./rules
 import ./timeline
 
-fn refusal_text(refusal: Refusal) -> LogLine {
-  match refusal {
-    :no_such_block(block) => "--blocks lists block {block}, which the trace doesn't have"
-    :starts_too_late(last) =>
-      "--from is after the last row, which is at {system.unquoted_line(words.time_text(last))}"
-    :ends_too_early(first) =>
-      "--to is before the first row, which is at {system.unquoted_line(words.time_text(first))}"
-  }
-}
-
-pub fn too_early_text(refusal: clock.TooEarly) -> LogLine {
-  earliest = system.unquoted_line(words.ms_text(refusal.earliest_ms))
-  later_day = system.unquoted_line(words.ms_text(refusal.later_day_ms))
-  advice: LogLine = "if the trace ran past midnight, give {later_day}"
-  "--ends-at would put the first row before 0:00:00.000, so it has to be {earliest} or later; {advice}"
-}
-
-fn faults_text(are_all_shown: Bool) -> LogLine {
-  if are_all_shown {
-    return "the trace has gaps or damage, which the timeline marks"
-  }
-
-  "the trace has gaps or damage; print the whole timeline to see where"
-}
+// The exit codes other than 0. Main's claims give their own numbers, which are README.md's.
+const has_faults: u8 = 1
+const nothing_printed: u8 = 2
+const output_lost: u8 = 3
 
 fn read_trace(file: cli.FileOrDash?) -> List<u8> { io.reader_or_stdin(file?.path()).read_all() }
 
@@ -87,42 +65,45 @@ fn main() -> u8 {
     }
   }
 
+  // Read the options.
   options = arguments.read() catch e {
     if e.reason is not :help { return cli.report(e) }
     arguments.print_help(e.help) catch lost {
-      return io.report(3, "ridetrace: the help is incomplete: {lost}")
+      return io.report(output_lost, messages.lost_help(lost))
     }
 
     return 0
   }
 
   request = options.request() catch e { return cli.report(e) }
-  trace = read_trace(options.file) catch e { return io.report(2, "ridetrace: {e}") }
-  var rows = timeline.rows_of(trace)
-    else return io.report(2, "ridetrace: no intact record in {trace.size} bytes of input")
 
+  // Work out the whole timeline.
+  trace = read_trace(options.file) catch e {
+    return io.report(nothing_printed, messages.unreadable(e))
+  }
+
+  var rows =
+    timeline.rows_of(trace) else return io.report(nothing_printed, messages.no_record(trace.size))
   proof rules.time_starts_at_zero(trace, rows)
+
+  // Set its clock, and see that it has what was asked for.
   if request.ends_at is some(ms) {
     proof rules.time_ends_at_the_last_record(trace, rows)
-    clock.set(edit rows, ms) catch e { return io.report(2, "ridetrace: {too_early_text(e)}") }
+    clock.set(edit rows, ms) catch e { return io.report(nothing_printed, messages.too_early(e)) }
   }
 
   if request.focus.refusal(rows) is some(refusal) {
-    Log.line("ridetrace: {refusal_text(refusal)}")
-    if refusal.gives_time() and warnings.of_damaged_end(rows, request) is some(warning) {
-      Log.line(system.unquoted_line(warning))
-    }
-
-    return 2
+    for line in messages.refused(refusal, rows, request) { Log.line(line) }
+    return nothing_printed
   }
 
+  // Print that part, and judge the whole.
   io.with_stdout(add => report.write(rows, request, add)) catch e {
-    return io.report(3, "ridetrace: the timeline is incomplete: {e}")
+    return io.report(output_lost, messages.lost_timeline(e))
   }
 
   if rows.any(row => row.cause is :fault(_)) {
-    are_all_shown = request.view is :timeline and not request.focus.period.is_given()
-    return io.report(1, "ridetrace: {faults_text(are_all_shown)}")
+    return io.report(has_faults, messages.faults(request))
   }
 
   0
