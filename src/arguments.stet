@@ -7,7 +7,10 @@ import ./picking
 import ./request { Request }
 import ./track { Block, all_blocks }
 
+// Hours don't wrap, so they need some limit for a time's milliseconds to fit in a Size. It's on
+// their digits, so leading zeros count.
 const max_hour_digits = 9
+const hour_limit = 10.pow(max_hour_digits)
 
 // Prints a ride controller's trace as a timeline of which blocks of track were occupied.
 pub data Options {
@@ -94,7 +97,7 @@ pub fn parse_time(text: Str) -> Size? {
     return none
   }
 
-  (try parse_below(hours, 1_000_000_000)) * 3_600_000
+  (try parse_below(hours, hour_limit)) * 3_600_000
     + (try parse_below(minutes, 60)) * 60_000
     + (try parse_below(seconds, 60)) * 1000
     + (try parse_below(ms, 1000))

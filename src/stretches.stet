@@ -7,8 +7,14 @@ import ./track { Block, State }
 // A stretch's own rows are those in start..end.
 pub data Span { start: Int, end: Int }
 
-// The state is none if it's unknown.
-pub data Stretch { state: State?, from: Time, to: Time, length: Time, may_be_longer: Bool }
+pub data Stretch {
+  state: State?,  // None if it's unknown
+  from: Time,
+  to: Time,
+  length: Time,  // It's only uncertain if time was lost within the stretch.
+  // It may have begun before `from` or ended after `to`, so it gets `or more`.
+  may_be_longer: Bool,
+}
 
 // Whether these rows are a longest run in which the block has one state.
 pub spec fn is_stretch(rows: [Row], block: Block, span: Span) -> Bool {
@@ -73,12 +79,28 @@ pub fn describe(rows: [Row], block: Block, span: Span) -> Stretch {
     is_uncertain: rows[span.start..span.end].any(row => loses_time(row)),
   }
 
-  state = first.state(block)
-  is_whole = is_change_of(first, block) and is_change_of(closing, block)
-  is_open = (span.start == 0 and ends.is_start_damaged(rows))
-    or (span.end == rows.size and ends.is_end_damaged(rows))
-  may_be_longer = is_open or (state is not none and not is_whole)
-  Stretch { state, from, to, length, may_be_longer }
+  Stretch {
+    state: first.state(block),
+    from,
+    to,
+    length,
+    may_be_longer: may_be_longer(rows, block, span),
+  }
+}
+
+fn may_be_longer(rows: [Row], block: Block, span: Span) -> Bool {
+  require 0 <= span.start < span.end <= rows.size
+
+  // No record dates the damage at either end of a trace, so it could stand for any time.
+  if span.start == 0 and ends.is_start_damaged(rows) { return true }
+  if span.end == rows.size and ends.is_end_damaged(rows) { return true }
+
+  // Being unknown is a fact about the trace, so it lasts just as long as its rows do.
+  first = rows[span.start]
+  if first.state(block) is none { return false }
+
+  // Only a block's own change shows the moment at which a state began or ended.
+  not is_change_of(first, block) or not is_change_of(rows[span.closing(rows.size)], block)
 }
 
 fn loses_time(row: Row) -> Bool { row.cause is :fault(:broken(found)) and found.loses_time() }
