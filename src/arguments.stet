@@ -3,7 +3,7 @@
 import cli
 import io
 import ./focus { Focus, Period }
-import ./picking
+import ./proofs/picking
 import ./request { Request }
 import ./track { Block, all_blocks }
 

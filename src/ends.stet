@@ -1,9 +1,9 @@
 // Whether time may have been lost from a trace's start or end, where no record can show how much.
 import ./clock
-import ./model
-import ./rules
+import ./proofs/model
+import ./proofs/rules
 import ./scan { Found }
-import ./selection { Used }
+import ./proofs/selection { Used }
 import ./timeline { Row }
 
 // Takes the whole timeline, and says whether unreadable bytes come before the first intact record.

@@ -11,7 +11,7 @@ import ./clock
 import ./focus { Focus }
 import ./messages
 import ./report
-import ./rules
+import ./proofs/rules
 import ./timeline
 
 // The exit codes other than 0. Main's claims give their own numbers, which are README.md's.

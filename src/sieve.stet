@@ -1,7 +1,7 @@
 // Leaves out the stale records, which are late or repeated, and lists the damage between the rest.
 import ./record { Record, record_size }
 import ./scan { Found }
-import ./selection
+import ./proofs/selection
 import ./timeline { Fault }
 
 // Sequence numbers roll over, so a step of half their range or more counts as a step back.

@@ -1,9 +1,9 @@
 // Works out what's known about the track at each moment of a trace.
 import ./continuity { Break }
-import ./model
+import ./proofs/model
 import ./record { Event, Record, record_size }
 import ./scan { Found }
-import ./selection { Used }
+import ./proofs/selection { Used }
 import ./sieve { Sieve }
 import ./track { Block, BlockCount, Occupancy, State }
 

@@ -1,10 +1,10 @@
 // What a stale record may do to the rows of any file. Only proofs are here.
 import ./model { Line }
-import ./record { Record }
+import ../record { Record }
 import ./rules
-import ./scan { Found }
+import ../scan { Found }
 import ./selection { Used }
-import ./timeline { Cause, Fault, Row }
+import ../timeline { Cause, Fault, Row }
 
 // Whether `others` are these records without the one at `left_out`, at any offsets.
 spec fn lacks_just(others: [Found], records: [Found], left_out: Int) -> Bool {

@@ -1,9 +1,9 @@
 // NOTES.md's rules, proved of the rows of any file at all. Only proofs are here.
 import ./model { Line }
-import ./scan
+import ../scan
 import ./selection { Used }
-import ./timeline { Row, has_no_negative_time }
-import ./track { Occupancy }
+import ../timeline { Row, has_no_negative_time }
+import ../track { Occupancy }
 
 // Whether these are the rows of the trace. No list in a running program is longer than this.
 pub spec fn are_rows_of(rows: [Row], trace: [u8]) -> Bool {

@@ -2,9 +2,9 @@
 // are here.
 import ./model
 import ./rules
-import ./scan
+import ../scan
 import ./selection { Used }
-import ./timeline { Row }
+import ../timeline { Row }
 
 // Takes the row of a snapshot or a change whose record ends before the cut. The file that's cut off
 // has that row too, and all those above it.

@@ -1,8 +1,8 @@
 // A slow, plain statement of which intact records are used, and of the damage between them. Only
 // proofs use it. It's written apart from sieve.stet on purpose, so that one slip can't change both.
-import ./record { Record }
-import ./scan { Found }
-import ./timeline { Fault }
+import ../record { Record }
+import ../scan { Found }
+import ../timeline { Fault }
 
 // A record that's used, with its index among the intact ones.
 pub spec data Used { index: Int, record: Record, damage_before: List<Fault> }

@@ -1,12 +1,12 @@
 // Rules 1, 3 and 4, proved against what really happened on the track. Only proofs are here.
-import ./continuity
+import ../continuity
 import ./model
-import ./record { Record }
+import ../record { Record }
 import ./rules
-import ./scan { Found }
+import ../scan { Found }
 import ./selection { Used }
-import ./timeline { Row }
-import ./track { Occupancy }
+import ../timeline { Row }
+import ../track { Occupancy }
 
 // A record that the controller wrote, with the true time, and the true occupancy from then until
 // the next one.
