@@ -1,9 +1,9 @@
 // Whether time may have been lost from a trace's start or end, where no record can show how much.
 import ./clock
-import ./proofs/model
 import ./proofs/rules
+import ./proofs/sieve_model { Used }
+import ./proofs/timeline_model
 import ./scan { Found }
-import ./proofs/selection { Used }
 import ./timeline { Row }
 
 // Takes the whole timeline, and says whether unreadable bytes come before the first intact record.
@@ -23,14 +23,14 @@ pub spec fn ends_in_stray_bytes(trace: [u8]) -> Bool {
   require trace.size <= 1 << 48
 
   records = scan.records_in(trace)
-  has_stray_bytes(records, records.size) or selection.end_of(records, records.size) < trace.size
+  has_stray_bytes(records, records.size) or sieve_model.end_of(records, records.size) < trace.size
 }
 
 // The same, among the first `count` records.
 spec fn has_stray_bytes(records: [Found], count: Int) -> Bool {
   require 0 <= count <= records.size <= 1 << 48
 
-  last = selection.used_to(records, count).last() else return false
+  last = sieve_model.used_to(records, count).last() else return false
   any at in 1..count {
     at > last.index and records[at].offset > records[at - 1].offset + 24
   }
@@ -50,8 +50,8 @@ pub proof fn the_end_is_judged_rightly(trace: [u8], unset: [Row], rows: [Row], e
 
   records = scan.records_in(trace)
   used = rules.used_in(trace)
-  damage = selection.last_damage(records, trace.size)
-  end = model.lines_to(used, used.size - 1).size
+  damage = sieve_model.last_damage(records, trace.size)
+  end = timeline_model.lines_to(used, used.size - 1).size
   stray_bytes_are_listed(records, records.size)
   rules.no_earlier_line_is_the_last(used, used.size - 1)
   prove rows.size == end + 1 + damage.size and rows[end].cause is :last_record
@@ -67,7 +67,7 @@ pub proof fn the_start_is_judged_rightly(trace: [u8], rows: [Row]) {
   claim is_start_damaged(rows) == (records[0].offset > 0)
 
   used = rules.used_in(trace)
-  selection.used_records_are_kept(records, 1, records.size)
+  sieve_model.used_records_are_kept(records, 1, records.size)
   the_first_line_stays(used, used.size - 1)
 }
 
@@ -75,12 +75,12 @@ proof fn the_first_line_stays(used: [Used], last: Int) {
   require 0 <= last < used.size
   decreases last
 
-  claim model.lines_to(used, last).size > 0
-  claim model.lines_to(used, last)[0] == model.lines_to(used, 0)[0]
+  claim timeline_model.lines_to(used, last).size > 0
+  claim timeline_model.lines_to(used, last)[0] == timeline_model.lines_to(used, 0)[0]
 
   if last > 0 {
     the_first_line_stays(used, last - 1)
-    the_first_line_stays(used, model.snapshot_for(used, last - 1))
+    the_first_line_stays(used, timeline_model.snapshot_for(used, last - 1))
   }
 }
 
@@ -88,10 +88,10 @@ proof fn stray_bytes_are_listed(records: [Found], count: Int) {
   require 0 <= count <= records.size <= 1 << 48
   decreases count
 
-  spec damage = selection.damage_to(records, count)
+  spec damage = sieve_model.damage_to(records, count)
   claim every fault in damage { fault is :stale(_, _) | :unreadable(_, _) }
   claim has_stray_bytes(records, count) == any fault in damage { fault is :unreadable(_, _) }
 
-  selection.just_the_stale_are_left_out(records, count)
+  sieve_model.just_the_stale_are_left_out(records, count)
   if count > 0 { stray_bytes_are_listed(records, count - 1) }
 }

@@ -10,8 +10,8 @@ import ./arguments { Options }
 import ./clock
 import ./focus { Focus }
 import ./messages
-import ./report
 import ./proofs/rules
+import ./report
 import ./timeline
 
 // The exit codes other than 0. Main's claims give their own numbers, which are README.md's.

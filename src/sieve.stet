@@ -1,7 +1,7 @@
 // Leaves out the stale records, which are late or repeated, and lists the damage between the rest.
+import ./proofs/sieve_model
 import ./record { Record, record_size }
 import ./scan { Found }
-import ./proofs/selection
 import ./timeline { Fault }
 
 // Sequence numbers roll over, so a step of half their range or more counts as a step back.
@@ -15,9 +15,9 @@ pub type Sieve {
 // Whether this is the sieve once it has seen the first `count` records.
 pub spec fn Sieve.is_at(self, records: [Found], count: Int) -> Bool {
   1 <= count <= records.size <= 1 << 48
-    and @damage == selection.damage_to(records, count)
+    and @damage == sieve_model.damage_to(records, count)
     and every boot: u16 {
-      @last_used.get(boot) == match selection.last_used(records, count, boot) {
+      @last_used.get(boot) == match sieve_model.last_used(records, count, boot) {
         some(at) => some(records[at].record.sequence)
         none => none
       }
@@ -41,11 +41,13 @@ pub fn Sieve.pass(
   records: ProofOnly<List<Found>>,
   at: ProofOnly<Int>,
 ) -> List<Fault>? {
-  proved require @is_at(records, at), end == selection.end_of(records, at), records.get(at) == next
+  proved require @is_at(records, at),
+    end == sieve_model.end_of(records, at),
+    records.get(at) == next
   claim @is_at(records, at + 1)
-  claim (result is none) == selection.is_stale(records, at)
+  claim (result is none) == sieve_model.is_stale(records, at)
   claim if result is some(damage) {
-    damage == selection.damage_to(records, at) + selection.unreadable_before(records, at)
+    damage == sieve_model.damage_to(records, at) + sieve_model.unreadable_before(records, at)
   }
 
   if next.offset > end { @damage.push(:unreadable(end, next.offset - end)) }
@@ -66,8 +68,8 @@ pub fn Sieve.finish(
   size: Size,
   records: ProofOnly<List<Found>>,
 ) -> List<Fault> {
-  proved require @is_at(records, records.size), end == selection.end_of(records, records.size)
-  claim result == selection.last_damage(records, size)
+  proved require @is_at(records, records.size), end == sieve_model.end_of(records, records.size)
+  claim result == sieve_model.last_damage(records, size)
 
   var damage = take @damage
   leftover = size - end

@@ -1,9 +1,9 @@
 // Works out what's known about the track at each moment of a trace.
 import ./continuity { Break }
-import ./proofs/model
+import ./proofs/sieve_model { Used }
+import ./proofs/timeline_model
 import ./record { Event, Record, record_size }
 import ./scan { Found }
-import ./proofs/selection { Used }
 import ./sieve { Sieve }
 import ./track { Block, BlockCount, Occupancy, State }
 
@@ -48,17 +48,21 @@ pub fn rows_of(trace: [u8]) -> List<Row>? {
 
   // The rows are just those that the trace's intact records call for.
   spec records = scan.records_in(trace)
-  spec used = selection.used_in(records)
+  spec used = sieve_model.used_in(records)
   claim (result is none) == (records.size == 0)
   claim if result is some(rows) {
-    model.are_lines(rows, model.lines_of(used, selection.last_damage(records, trace.size)), used)
+    timeline_model.are_lines(
+      rows,
+      timeline_model.lines_of(used, sieve_model.last_damage(records, trace.size)),
+      used,
+    )
   }
 
   claim terminates
 
   proof scan.records_are_found_in_turn(trace, 0, scan.next_record(trace, 0))
   first = try scan.next_record(trace, 0)
-  proof selection.used_records_are_kept(records, 1, records.size)
+  proof sieve_model.used_records_are_kept(records, 1, records.size)
   var timeline = Timeline.begin(first, proof_only(used))
   var sieve = Sieve.begin(first.record, proof_only(records))
 
@@ -70,12 +74,12 @@ pub fn rows_of(trace: [u8]) -> List<Row>? {
     invariant scan.records_before(trace, start + 21).size == count
 
     // The timeline is right as far as the last of them that's used.
-    invariant timeline.is_at(used, selection.used_to(records, count).size - 1)
+    invariant timeline.is_at(used, sieve_model.used_to(records, count).size - 1)
     decreases trace.size - start
 
     proof scan.records_are_found_in_turn(trace, start + 21, found)
-    proof selection.used_records_are_kept(records, count + 1, records.size)
-    spec at = selection.used_to(records, count).size - 1
+    proof sieve_model.used_records_are_kept(records, count + 1, records.size)
+    spec at = sieve_model.used_to(records, count).size - 1
     if sieve.pass(start + record_size, found, proof_only(records), proof_only(count))
         is some(damage) {
       timeline.resume(damage, found.record, proof_only(used), proof_only(at))
@@ -129,19 +133,20 @@ type Known { occupancy: Occupancy, snapshot: Point, settled_rows: Size }
 
 // Whether this is the timeline as of the record `at`.
 spec fn Timeline.is_at(self, records: [Used], at: Int) -> Bool {
-  model.is_point_at(@point(), records, at)
+  timeline_model.is_point_at(@point(), records, at)
     and @latest == records[at].record
-    and model.are_lines(@rows, model.lines_to(records, at), records)
-    and @known?.occupancy == model.occupancy_at(records, at)
+    and timeline_model.are_lines(@rows, timeline_model.lines_to(records, at), records)
+    and @known?.occupancy == timeline_model.occupancy_at(records, at)
     and if @known is some(known) {
-      model.is_point_at(known.snapshot, records, model.snapshot_for(records, at))
-        and known.settled_rows == model.lines_to(records, model.snapshot_for(records, at)).size
+      timeline_model.is_point_at(known.snapshot, records, timeline_model.snapshot_for(records, at))
+        and known.settled_rows
+          == timeline_model.lines_to(records, timeline_model.snapshot_for(records, at)).size
     }
 }
 
 fn Timeline.begin(first: Found, records: ProofOnly<List<Used>>) -> Timeline {
   proved require records.first()?.record == first.record
-  proved require records[0].damage_before == selection.unreadable_before([first], 0)
+  proved require records[0].damage_before == sieve_model.unreadable_before([first], 0)
   claim result.is_at(records, 0)
 
   time = Time { ms: 0, is_uncertain: false }
@@ -164,11 +169,11 @@ fn Timeline.resume(
   proved require records[at + 1].damage_before == damage
   claim @is_at(records, at + 1) by { cases damage.size == 0 }
 
-  proof model.settled_lines_stay(records, at)
+  proof timeline_model.settled_lines_stay(records, at)
   @mark(damage)
-  prove model.are_lines(
+  prove timeline_model.are_lines(
     @rows,
-    model.lines_to(records, at) + model.damage_lines(at, damage),
+    timeline_model.lines_to(records, at) + timeline_model.damage_lines(at, damage),
     records,
   )
   @add(next)
@@ -177,7 +182,7 @@ fn Timeline.resume(
 // Takes the damage after the last record used.
 fn Timeline.finish(edit self, damage: [Fault], records: ProofOnly<List<Used>>) {
   proved require @is_at(records, records.size - 1)
-  claim model.are_lines(@rows, model.lines_of(records, damage), records)
+  claim timeline_model.are_lines(@rows, timeline_model.lines_of(records, damage), records)
 
   @remark(:last_record)
   @mark(damage)

@@ -1,10 +1,9 @@
-// Rule 5, proved by comparing the rows of any file with those of any beginning of it. Only proofs
-// are here.
-import ./model
-import ./rules
+// Rule 5, proved by comparing the rows of any file with those of any beginning of it.
 import ../scan
-import ./selection { Used }
 import ../timeline { Row }
+import ./rules
+import ./sieve_model { Used }
+import ./timeline_model
 
 // Takes the row of a snapshot or a change whose record ends before the cut. The file that's cut off
 // has that row too, and all those above it.
@@ -24,8 +23,8 @@ pub proof fn a_cut_loses_no_row(trace: [u8], rows: [Row], i: Int, cut: Size, cut
   a_line_was_there(records, kept.size - 1, records.size - 1, i)
   later_records_are_ignored(kept, records, kept.size - 1)
   prove every at in 0..kept.size {
-    model.ms_at(kept, at) == model.ms_at(records, at)
-      and model.is_uncertain_at(kept, at) == model.is_uncertain_at(records, at)
+    timeline_model.ms_at(kept, at) == timeline_model.ms_at(records, at)
+      and timeline_model.is_uncertain_at(kept, at) == timeline_model.is_uncertain_at(records, at)
   }
 }
 
@@ -41,23 +40,23 @@ proof fn a_cut_keeps_used_records(trace: [u8], cut: Size, at: Int) {
 
   kept = scan.records_in(trace[..cut])
   scan.a_cut_keeps_whole_records(trace, cut)
-  selection.later_records_are_ignored(kept, records, kept.size)
-  selection.used_records_are_kept(records, kept.size, records.size)
+  sieve_model.later_records_are_ignored(kept, records, kept.size)
+  sieve_model.used_records_are_kept(records, kept.size, records.size)
 }
 
 proof fn later_records_are_ignored(kept: [Used], records: [Used], at: Int) {
   require kept.is_prefix_of(records), 0 <= at < kept.size
   decreases at
 
-  claim model.ms_at(kept, at) == model.ms_at(records, at)
-  claim model.is_uncertain_at(kept, at) == model.is_uncertain_at(records, at)
-  claim model.occupancy_at(kept, at) == model.occupancy_at(records, at)
-  claim model.snapshot_for(kept, at) == model.snapshot_for(records, at)
-  claim model.lines_to(kept, at) == model.lines_to(records, at)
+  claim timeline_model.ms_at(kept, at) == timeline_model.ms_at(records, at)
+  claim timeline_model.is_uncertain_at(kept, at) == timeline_model.is_uncertain_at(records, at)
+  claim timeline_model.occupancy_at(kept, at) == timeline_model.occupancy_at(records, at)
+  claim timeline_model.snapshot_for(kept, at) == timeline_model.snapshot_for(records, at)
+  claim timeline_model.lines_to(kept, at) == timeline_model.lines_to(records, at)
 
   if at > 0 {
     later_records_are_ignored(kept, records, at - 1)
-    later_records_are_ignored(kept, records, model.snapshot_for(records, at - 1))
+    later_records_are_ignored(kept, records, timeline_model.snapshot_for(records, at - 1))
   }
 }
 
@@ -65,16 +64,16 @@ proof fn later_records_are_ignored(kept: [Used], records: [Used], at: Int) {
 proof fn a_line_was_there(records: [Used], at: Int, last: Int, i: Int) {
   require 0 <= at <= last < records.size
 
-  spec lines = model.lines_to(records, last)
+  spec lines = timeline_model.lines_to(records, last)
 
   require 0 <= i < lines.size, lines[i].at <= at, lines[i].cause is :snapshot | :change(_, _)
   decreases last
 
-  claim i < model.lines_to(records, at).size
-  claim every above in 0..i + 1 { model.lines_to(records, at)[above] == lines[above] }
+  claim i < timeline_model.lines_to(records, at).size
+  claim every above in 0..i + 1 { timeline_model.lines_to(records, at)[above] == lines[above] }
 
   if at < last {
-    model.settled_lines_stay(records, last - 1)
+    timeline_model.settled_lines_stay(records, last - 1)
     a_line_was_there(records, at, last - 1, i)
   }
 }

@@ -1,11 +1,11 @@
 // Rule 10, proved against what really happened on the track, and what an unknown length may leave
-// out. Only proofs are here.
+// out.
 import ../ends
-import ./rules
 import ../scan
 import ../stretches { Span }
 import ../timeline { Row, has_no_negative_time }
 import ../track { Block, State }
+import ./rules
 import ./truth { Fact }
 
 // Takes any stretch that's listed as occupied or clear.

@@ -1,10 +1,10 @@
-// Which rows a period and a list of blocks pick, and rule 9, for any file, whether or not its
-// clock is set. Only proofs are here.
+// Which rows a period and a list of blocks pick, and rule 9, for any file, whether or not its clock
+// is set.
 import ../clock
 import ../focus { Focus, Period }
-import ./rules
 import ../timeline { Row }
 import ../track { Block }
+import ./rules
 
 // Whether the code picks the row `i`.
 pub spec fn is_picked(rows: [Row], focus: Focus, i: Int) -> Bool {

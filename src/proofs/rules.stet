@@ -1,9 +1,9 @@
-// NOTES.md's rules, proved of the rows of any file at all. Only proofs are here.
-import ./model { Line }
+// NOTES.md's rules 1, 2, 3, 5 and 6, proved of the rows of any file at all.
 import ../scan
-import ./selection { Used }
 import ../timeline { Row, has_no_negative_time }
 import ../track { Occupancy }
+import ./sieve_model { Used }
+import ./timeline_model { Line }
 
 // Whether these are the rows of the trace. No list in a running program is longer than this.
 pub spec fn are_rows_of(rows: [Row], trace: [u8]) -> Bool {
@@ -13,7 +13,7 @@ pub spec fn are_rows_of(rows: [Row], trace: [u8]) -> Bool {
 pub spec fn used_in(trace: [u8]) -> List<Used> {
   require trace.size <= 1 << 48
 
-  selection.used_in(scan.records_in(trace))
+  sieve_model.used_in(scan.records_in(trace))
 }
 
 // The index, among those used, of the record that dates the row `i`. Past the last row, it's the
@@ -23,8 +23,8 @@ pub spec fn place_of(trace: [u8], i: Int) -> Int {
 
   used = used_in(trace)
   if used.size == 0 { return 0 }
-  last_damage = selection.last_damage(scan.records_in(trace), trace.size)
-  model.lines_of(used, last_damage).get(i)?.at else used.size - 1
+  last_damage = sieve_model.last_damage(scan.records_in(trace), trace.size)
+  timeline_model.lines_of(used, last_damage).get(i)?.at else used.size - 1
 }
 
 // That record's index among all that are intact.
@@ -44,8 +44,8 @@ pub proof fn the_rows_span_the_records(trace: [u8], rows: [Row], i: Int) {
   claim place_of(trace, 0) == 0 and record_of(trace, 0) == 0
   claim place_of(trace, rows.size - 1) == used.size - 1
   claim 0 <= at <= place_of(trace, i + 1) < used.size
-  claim model.is_point_at(rows[i].point, used, at)
-  claim if rows[i].occupancy is some(shown) { model.occupancy_at(used, at) == shown }
+  claim timeline_model.is_point_at(rows[i].point, used, at)
+  claim if rows[i].occupancy is some(shown) { timeline_model.occupancy_at(used, at) == shown }
 
   lines_are_in_order(used, used.size - 1)
 }
@@ -85,7 +85,7 @@ pub proof fn time_ends_at_the_last_record(trace: [u8], rows: [Row]) {
 
   used = used_in(trace)
   no_earlier_line_is_the_last(used, used.size - 1)
-  prove rows[model.lines_to(used, used.size - 1).size].cause is :last_record
+  prove rows[timeline_model.lines_to(used, used.size - 1).size].cause is :last_record
 }
 
 // So dropping one hides nothing about the other blocks, or about how many there are.
@@ -103,7 +103,7 @@ pub proof fn a_change_row_changes_one_block(trace: [u8], rows: [Row], i: Int) {
   spec used = used_in(trace)
   spec at = place_of(trace, i)
   claim if rows[i].cause is :change(block, state) {
-    model.is_unbroken(used, at) and used[at].record.event == :change(block, state)
+    timeline_model.is_unbroken(used, at) and used[at].record.event == :change(block, state)
   }
 
   change_lines_follow_on(used, used.size - 1, i)
@@ -116,9 +116,9 @@ pub proof fn the_rows_keep_the_order_of_the_file(trace: [u8], rows: [Row], above
 
   spec records = scan.records_in(trace)
   claim 0 <= record_of(trace, above) <= record_of(trace, below) < records.size
-  claim not selection.is_stale(records, record_of(trace, below))
+  claim not sieve_model.is_stale(records, record_of(trace, below))
 
-  selection.just_the_stale_are_left_out(records, records.size)
+  sieve_model.just_the_stale_are_left_out(records, records.size)
   if above < below {
     the_rows_span_the_records(trace, rows, below - 1)
     the_rows_keep_the_order_of_the_file(trace, rows, above, below - 1)
@@ -145,8 +145,8 @@ pub proof fn unknown_lasts_from_a_fault_to_a_snapshot(trace: [u8], rows: [Row], 
   }
 
   lines_hold(used, used.size - 1, i, at)
-  selection.just_the_stale_are_left_out(records, records.size)
-  selection.damage_is_listed(records, records.size, at + 1)
+  sieve_model.just_the_stale_are_left_out(records, records.size)
+  sieve_model.damage_is_listed(records, records.size, at + 1)
 }
 
 // No fault goes unmarked, and none is made up. The exit code follows from this.
@@ -161,21 +161,21 @@ pub proof fn only_a_flawless_trace_has_no_fault(trace: [u8], rows: [Row]) {
     == (is_flawless_to(used, used.size - 1) and is_used_to_the_end)
 
   faults_stay(used, used.size - 1)
-  selection.just_the_stale_are_left_out(records, records.size)
-  prove (selection.last_damage(records, trace.size).size == 0) == is_used_to_the_end
+  sieve_model.just_the_stale_are_left_out(records, records.size)
+  prove (sieve_model.last_damage(records, trace.size).size == 0) == is_used_to_the_end
   prove (rows[rows.size - 1].cause is :fault(_)) == not is_used_to_the_end
 }
 
 pub spec fn is_flawless_to(records: [Used], last: Int) -> Bool {
   0 <= last < records.size and records[0].damage_before.size == 0 and every at in 1..last + 1 {
-    model.is_unbroken(records, at) and not model.is_contradiction(records, at)
+    timeline_model.is_unbroken(records, at) and not timeline_model.is_contradiction(records, at)
   }
 }
 
 // What the records up to `last` say of the time between the record `at` and the next.
 pub spec fn known_after(records: [Used], at: Int, last: Int) -> Occupancy? {
-  if model.is_unbroken(records, at + 1) and not is_doubted(records, at, last) {
-    model.occupancy_at(records, at)
+  if timeline_model.is_unbroken(records, at + 1) and not is_doubted(records, at, last) {
+    timeline_model.occupancy_at(records, at)
   } else {
     none
   }
@@ -184,7 +184,8 @@ pub spec fn known_after(records: [Used], at: Int, last: Int) -> Occupancy? {
 // Whether a contradiction comes later, with no snapshot before it to settle that time.
 pub spec fn is_doubted(records: [Used], at: Int, last: Int) -> Bool {
   any later in at + 1..last + 1 {
-    model.is_contradiction(records, later) and model.snapshot_for(records, later - 1) <= at
+    timeline_model.is_contradiction(records, later)
+      and timeline_model.snapshot_for(records, later - 1) <= at
   }
 }
 
@@ -193,21 +194,25 @@ spec fn end_of(lines: [Line], i: Int, last: Int) -> Int { lines.get(i + 1)?.at e
 
 // The record whose lines the record `at` adds to.
 spec fn base_of(records: [Used], at: Int) -> Int {
-  if model.is_contradiction(records, at) { model.snapshot_for(records, at - 1) } else { at - 1 }
+  if timeline_model.is_contradiction(records, at) {
+    timeline_model.snapshot_for(records, at - 1)
+  } else {
+    at - 1
+  }
 }
 
 proof fn lines_are_in_order(records: [Used], last: Int) {
   require 0 <= last < records.size
   decreases last
 
-  spec lines = model.lines_to(records, last)
+  spec lines = timeline_model.lines_to(records, last)
   claim lines.size > 0 and lines[0].at == 0
   claim every i in 0..lines.size { 0 <= lines[i].at <= end_of(lines, i, last) <= last }
   claim every line in lines {
-    if line.occupancy is some(shown) { model.occupancy_at(records, line.at) == shown }
+    if line.occupancy is some(shown) { timeline_model.occupancy_at(records, line.at) == shown }
   }
 
-  claim lines[lines.size - 1].occupancy == model.occupancy_at(records, last)
+  claim lines[lines.size - 1].occupancy == timeline_model.occupancy_at(records, last)
 
   if last > 0 { lines_are_in_order(records, base_of(records, last)) }
 }
@@ -215,7 +220,7 @@ proof fn lines_are_in_order(records: [Used], last: Int) {
 proof fn lines_hold(records: [Used], last: Int, i: Int, at: Int) {
   require 0 <= last < records.size
 
-  spec lines = model.lines_to(records, last)
+  spec lines = timeline_model.lines_to(records, last)
 
   require 0 <= i < lines.size, 0 <= at < last, lines[i].at <= at < end_of(lines, i, last)
   decreases last
@@ -231,12 +236,12 @@ proof fn change_lines_follow_on(records: [Used], last: Int, i: Int) {
   require 0 <= last < records.size
   decreases last
 
-  spec lines = model.lines_to(records, last)
+  spec lines = timeline_model.lines_to(records, last)
   claim if lines.get(i) is some(line) and line.cause is :change(block, state) {
     i > 0
       and lines[i - 1].occupancy is some(before)
       and line.occupancy == before.changed(block, state)
-      and model.is_unbroken(records, line.at)
+      and timeline_model.is_unbroken(records, line.at)
       and records[line.at].record.event == :change(block, state)
       and records.get(lines[i - 1].at)?.record.block_count == records[line.at].record.block_count
   }
@@ -255,7 +260,7 @@ pub proof fn no_earlier_line_is_the_last(records: [Used], last: Int) {
   require 0 <= last < records.size
   decreases last
 
-  claim every line in model.lines_to(records, last) { line.cause is not :last_record }
+  claim every line in timeline_model.lines_to(records, last) { line.cause is not :last_record }
 
   if last > 0 { no_earlier_line_is_the_last(records, base_of(records, last)) }
 }
@@ -264,7 +269,7 @@ proof fn faults_stay(records: [Used], last: Int) {
   require 0 <= last < records.size
   decreases last
 
-  claim (every line in model.lines_to(records, last) { line.cause is not :fault(_) })
+  claim (every line in timeline_model.lines_to(records, last) { line.cause is not :fault(_) })
     == is_flawless_to(records, last)
 
   if last > 0 { faults_stay(records, last - 1) }

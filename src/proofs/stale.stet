@@ -1,10 +1,10 @@
-// What a stale record may do to the rows of any file. Only proofs are here.
-import ./model { Line }
+// Rule 8: what a stale record may do to the rows of any file.
 import ../record { Record }
-import ./rules
 import ../scan { Found }
-import ./selection { Used }
 import ../timeline { Cause, Fault, Row }
+import ./rules
+import ./sieve_model { Used }
+import ./timeline_model { Line }
 
 // Whether `others` are these records without the one at `left_out`, at any offsets.
 spec fn lacks_just(others: [Found], records: [Found], left_out: Int) -> Bool {
@@ -29,7 +29,7 @@ pub proof fn a_stale_record_changes_no_time(
 ) {
   require rules.are_rows_of(rows, trace), 0 <= i < rows.size
   require rules.are_rows_of(other_rows, other), 0 <= j < other_rows.size
-  require selection.is_stale(scan.records_in(trace), stale)
+  require sieve_model.is_stale(scan.records_in(trace), stale)
   require lacks_just(scan.records_in(other), scan.records_in(trace), stale)
 
   // They use the same records, and give each the same time, with the same mark.
@@ -48,11 +48,11 @@ pub proof fn a_stale_record_changes_no_time(
 spec fn last_record(records: [Found], count: Int, boot: u16) -> Record? {
   require 0 <= count <= records.size
 
-  records[try selection.last_used(records, count, boot)].record
+  records[try sieve_model.last_used(records, count, boot)].record
 }
 
 proof fn the_same_records_are_used(records: [Found], others: [Found], stale: Int, count: Int) {
-  require selection.is_stale(records, stale), lacks_just(others, records, stale)
+  require sieve_model.is_stale(records, stale), lacks_just(others, records, stale)
   require 0 <= count <= records.size <= 1 << 48
   decreases count
 
@@ -61,14 +61,15 @@ proof fn the_same_records_are_used(records: [Found], others: [Found], stale: Int
     last_record(records, count, boot) == last_record(others, other_count, boot)
   }
 
-  claim are_the_same(selection.used_to(records, count), selection.used_to(others, other_count))
+  claim are_the_same(sieve_model.used_to(records, count), sieve_model.used_to(others, other_count))
 
   if count > 0 {
     the_same_records_are_used(records, others, stale, count - 1)
     boot = records[count - 1].record.boot
     prove if count - 1 != stale {
       last_record(records, count - 1, boot) == last_record(others, other_count - 1, boot)
-        and selection.is_stale(records, count - 1) == selection.is_stale(others, other_count - 1)
+        and sieve_model.is_stale(records, count - 1)
+          == sieve_model.is_stale(others, other_count - 1)
     }
   }
 }
@@ -77,8 +78,8 @@ proof fn times_ignore_damage(used: [Used], others: [Used], at: Int) {
   require are_the_same(used, others), 0 <= at < used.size
   decreases at
 
-  claim model.ms_at(used, at) == model.ms_at(others, at)
-  claim model.is_uncertain_at(used, at) == model.is_uncertain_at(others, at)
+  claim timeline_model.ms_at(used, at) == timeline_model.ms_at(others, at)
+  claim timeline_model.is_uncertain_at(used, at) == timeline_model.is_uncertain_at(others, at)
 
   if at > 0 { times_ignore_damage(used, others, at - 1) }
 }
@@ -89,15 +90,15 @@ pub proof fn every_stale_record_is_counted(trace: [u8], rows: [Row]) {
 
   spec records = scan.records_in(trace)
   claim rows.sum(row => counted_by(row.cause))
-    == range_list(0, records.size).count(at => selection.is_stale(records, at))
+    == range_list(0, records.size).count(at => sieve_model.is_stale(records, at))
 
   used = rules.used_in(trace)
-  last_damage = selection.last_damage(records, trace.size)
-  lines = model.lines_of(used, last_damage)
+  last_damage = sieve_model.last_damage(records, trace.size)
+  lines = timeline_model.lines_of(used, last_damage)
   the_damage_counts_them(records, records.size)
   the_lines_count_the_damage(used, used.size - 1)
   damage_keeps_its_count(used.size - 1, last_damage)
-  prove counted_in(last_damage) == counted_in(selection.damage_to(records, records.size))
+  prove counted_in(last_damage) == counted_in(sieve_model.damage_to(records, records.size))
   prove counted_on(lines) == counted_before(used) + counted_in(last_damage)
   rows_keep_their_count(rows, lines, used)
 }
@@ -114,16 +115,16 @@ proof fn the_damage_counts_them(records: [Found], count: Int) {
   require 0 <= count <= records.size <= 1 << 48
   decreases count
 
-  claim counted_before(selection.used_to(records, count))
-      + counted_in(selection.damage_to(records, count))
-    == range_list(0, count).count(at => selection.is_stale(records, at))
+  claim counted_before(sieve_model.used_to(records, count))
+      + counted_in(sieve_model.damage_to(records, count))
+    == range_list(0, count).count(at => sieve_model.is_stale(records, at))
 
   if count > 0 {
     the_damage_counts_them(records, count - 1)
-    prove counted_in(selection.unreadable_before(records, count - 1)) == 0
-    prove if selection.is_stale(records, count - 1) {
-      counted_in(selection.damage_to(records, count))
-        == counted_in(selection.damage_to(records, count - 1)) + 1
+    prove counted_in(sieve_model.unreadable_before(records, count - 1)) == 0
+    prove if sieve_model.is_stale(records, count - 1) {
+      counted_in(sieve_model.damage_to(records, count))
+        == counted_in(sieve_model.damage_to(records, count - 1)) + 1
     }
   }
 }
@@ -132,30 +133,31 @@ proof fn the_lines_count_the_damage(used: [Used], at: Int) {
   require 0 <= at < used.size
   decreases at
 
-  claim counted_on(model.lines_to(used, at)) == counted_before(used[..at + 1])
+  claim counted_on(timeline_model.lines_to(used, at)) == counted_before(used[..at + 1])
 
   // So a contradiction takes back no line that counts any.
-  claim if model.occupancy_at(used, at) is not none {
-    counted_before(used[..model.snapshot_for(used, at) + 1]) == counted_before(used[..at + 1])
+  claim if timeline_model.occupancy_at(used, at) is not none {
+    counted_before(used[..timeline_model.snapshot_for(used, at) + 1])
+      == counted_before(used[..at + 1])
   }
 
   damage_keeps_its_count(max(at - 1, 0), used[at].damage_before)
-  prove counted_on(model.event_lines(used, at)) == 0
+  prove counted_on(timeline_model.event_lines(used, at)) == 0
   prove counted_before(used[..at + 1])
     == counted_before(used[..at]) + counted_in(used[at].damage_before)
   if at > 0 {
     the_lines_count_the_damage(used, at - 1)
-    the_lines_count_the_damage(used, model.snapshot_for(used, at - 1))
-    prove counted_on(model.gap_lines(used, at)) == counted_in(used[at].damage_before)
+    the_lines_count_the_damage(used, timeline_model.snapshot_for(used, at - 1))
+    prove counted_on(timeline_model.gap_lines(used, at)) == counted_in(used[at].damage_before)
   }
 }
 
 proof fn damage_keeps_its_count(at: Int, damage: [Fault]) {
-  claim counted_on(model.damage_lines(at, damage)) == counted_in(damage)
+  claim counted_on(timeline_model.damage_lines(at, damage)) == counted_in(damage)
 }
 
 proof fn rows_keep_their_count(rows: [Row], lines: [Line], used: [Used]) {
-  require model.are_lines(rows, lines, used)
+  require timeline_model.are_lines(rows, lines, used)
 
   claim rows.sum(row => counted_by(row.cause)) == counted_on(lines)
 }

@@ -1,12 +1,12 @@
-// Rules 1, 3 and 4, proved against what really happened on the track. Only proofs are here.
+// Rules 1, 3 and 4, proved against what really happened on the track.
 import ../continuity
-import ./model
 import ../record { Record }
-import ./rules
 import ../scan { Found }
-import ./selection { Used }
 import ../timeline { Row }
 import ../track { Occupancy }
+import ./rules
+import ./sieve_model { Used }
+import ./timeline_model
 
 // A record that the controller wrote, with the true time, and the true occupancy from then until
 // the next one.
@@ -87,7 +87,7 @@ pub proof fn a_row_tells_the_truth(trace: [u8], rows: [Row], i: Int, ride: [Fact
   }
 
   (intact, records) = (scan.records_in(trace), rules.used_in(trace))
-  selection.just_the_stale_are_left_out(intact, intact.size)
+  sieve_model.just_the_stale_are_left_out(intact, intact.size)
   used_sources = records.map(used => sources[used.index])
   (first, last) = (rules.place_of(trace, i), rules.place_of(trace, i + 1))
   rules.the_rows_span_the_records(trace, rows, i)
@@ -100,7 +100,8 @@ pub proof fn a_row_tells_the_truth(trace: [u8], rows: [Row], i: Int, ride: [Fact
 
   if rows[i].occupancy is some(shown) {
     prove every at in first..last {
-      model.is_unbroken(records, at + 1) and model.occupancy_at(records, at) == shown
+      timeline_model.is_unbroken(records, at + 1)
+        and timeline_model.occupancy_at(records, at) == shown
     } by {
       rules.unknown_lasts_from_a_fault_to_a_snapshot(trace, rows, i, at)
     }
@@ -145,12 +146,12 @@ pub proof fn a_stale_record_is_old(records: [Found], at: Int, ride: [Fact], sour
   require keeps_promises(ride), come_from(records, ride, sources), 0 <= at < records.size
 
   spec boot = records[at].record.boot
-  claim selection.is_stale(records, at) == any earlier in 0..at {
+  claim sieve_model.is_stale(records, at) == any earlier in 0..at {
     records[earlier].record.boot == boot and sources[earlier] >= sources[at]
   }
 
   the_last_used_is_the_newest(records, at, boot, ride, sources)
-  if selection.last_used(records, at, boot) is some(last) {
+  if sieve_model.last_used(records, at, boot) is some(last) {
     ahead_means_later(ride, sources[last], sources[at])
   }
 }
@@ -167,14 +168,14 @@ proof fn the_last_used_is_the_newest(
 
   claim every at in 0..count {
     if records[at].record.boot == boot {
-      selection.last_used(records, count, boot) is some(last) and sources[at] <= sources[last]
+      sieve_model.last_used(records, count, boot) is some(last) and sources[at] <= sources[last]
     }
   }
 
   if count > 0 {
     the_last_used_is_the_newest(records, count - 1, boot, ride, sources)
     if records[count - 1].record.boot == boot
-        and selection.last_used(records, count - 1, boot) is some(last) {
+        and sieve_model.last_used(records, count - 1, boot) is some(last) {
       ahead_means_later(ride, sources[last], sources[count - 1])
     }
   }
@@ -184,7 +185,7 @@ proof fn ahead_means_later(ride: [Fact], a: Int, b: Int) {
   require keeps_promises(ride), 0 <= a < ride.size, 0 <= b < ride.size
   require ride[a].record.boot == ride[b].record.boot
 
-  claim selection.is_ahead(ride[b].record, ride[a].record) == (b > a)
+  claim sieve_model.is_ahead(ride[b].record, ride[a].record) == (b > a)
 
   steps_add_up(ride, min(a, b), max(a, b))
 }
@@ -199,14 +200,15 @@ proof fn a_run_is_whole(
 ) {
   require keeps_promises(ride), are_from(records, ride, sources), 0 <= first <= last < records.size
   require every at in first..last {
-    model.is_unbroken(records, at + 1) and model.occupancy_at(records, at) == shown
+    timeline_model.is_unbroken(records, at + 1)
+      and timeline_model.occupancy_at(records, at) == shown
   }
 
   decreases last
 
   claim sources[last] == sources[first] + last - first
   claim every n in sources[first]..sources[last] { ride[n].occupancy == shown }
-  claim model.ms_at(records, last) - model.ms_at(records, first)
+  claim timeline_model.ms_at(records, last) - timeline_model.ms_at(records, first)
     == ride[sources[last]].ms - ride[sources[first]].ms
 
   if first < last {
@@ -220,9 +222,12 @@ proof fn a_record_tells_the_truth(records: [Used], at: Int, ride: [Fact], source
   require keeps_promises(ride), are_from(records, ride, sources), 0 <= at < records.size
   decreases at
 
-  claim if model.occupancy_at(records, at) is some(known) { known == ride[sources[at]].occupancy }
-  claim if not model.is_uncertain_at(records, at) {
-    model.ms_at(records, at) == ride[sources[at]].ms - ride[sources[0]].ms
+  claim if timeline_model.occupancy_at(records, at) is some(known) {
+    known == ride[sources[at]].occupancy
+  }
+
+  claim if not timeline_model.is_uncertain_at(records, at) {
+    timeline_model.ms_at(records, at) == ride[sources[at]].ms - ride[sources[0]].ms
   }
 
   if at > 0 {

@@ -1,5 +1,5 @@
-// A slow, plain statement of which intact records are used, and of the damage between them. Only
-// proofs use it. It's written apart from sieve.stet on purpose, so that one slip can't change both.
+// A slow, plain statement of which intact records are used, and of the damage between them. It's
+// written apart from sieve.stet on purpose, so that one slip can't change both.
 import ../record { Record }
 import ../scan { Found }
 import ../timeline { Fault }

@@ -1,10 +1,10 @@
-// A slow, plain statement of the rows that a trace's used records call for. Only proofs use it.
-// It's written apart from timeline.stet on purpose, so that one slip can't change both.
+// A slow, plain statement of the rows that a trace's used records call for. It's written apart from
+// timeline.stet on purpose, so that one slip can't change both.
 import ../continuity
 import ../record { Event }
-import ./selection { Used }
 import ../timeline { Cause, Fault, Point, Row }
 import ../track { Occupancy }
+import ./sieve_model { Used }
 
 // A row, dated by the index of its record.
 pub spec data Line { at: Int, occupancy: Occupancy?, cause: Cause }

@@ -1,10 +1,10 @@
-// Rules 4 and 11, proved of a timeline whose clock was set. Only proofs are here.
+// Rules 4 and 11, proved of a timeline whose clock was set.
 import ../clock
-import ./rules
 import ../scan
 import ../stretches { Span, Stretch }
 import ../timeline { Row, has_no_negative_time }
 import ../track { Block }
+import ./rules
 import ./truth { Fact }
 
 // Rule 11, for any two rows of any file.
