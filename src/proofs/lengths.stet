@@ -1,10 +1,10 @@
 // Rule 10, proved against what really happened on the track, and what an unknown length may leave
 // out.
-import ../ends
 import ../scan
 import ../stretches { Span }
 import ../timeline { Row, has_no_negative_time }
 import ../track { Block, State }
+import ./damaged_ends
 import ./rules
 import ./truth { Fact }
 
@@ -60,12 +60,12 @@ pub proof fn lost_time_leaves_a_length_open(trace: [u8], rows: [Row], block: Blo
 
   spec stretch = stretches.describe(rows, block, span)
   spec is_open = (span.start == 0 and scan.records_in(trace)[0].offset > 0)
-    or (span.end == rows.size and ends.ends_in_stray_bytes(trace))
+    or (span.end == rows.size and damaged_ends.ends_in_stray_bytes(trace))
   claim if is_open { stretch.may_be_longer }
   claim if stretch.state is none and not is_open { not stretch.may_be_longer }
 
-  ends.the_start_is_judged_rightly(trace, rows)
-  ends.the_end_is_judged_rightly(trace, rows, rows, none)
+  damaged_ends.the_start_is_judged_rightly(trace, rows)
+  damaged_ends.the_end_is_judged_rightly(trace, rows, rows, none)
 }
 
 proof fn known_rows_add_up(
