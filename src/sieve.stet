@@ -42,7 +42,7 @@ pub fn Sieve.pass(
   at: ProofOnly<Int>,
 ) -> List<Fault>? {
   proved require @is_at(records, at),
-    end == sieve_model.end_of(records, at),
+    end == sieve_model.end_offset(records, at),
     records.get(at) == next
   claim @is_at(records, at + 1)
   claim (result is none) == sieve_model.is_stale(records, at)
@@ -68,7 +68,7 @@ pub fn Sieve.finish(
   size: Size,
   records: ProofOnly<List<Found>>,
 ) -> List<Fault> {
-  proved require @is_at(records, records.size), end == sieve_model.end_of(records, records.size)
+  proved require @is_at(records, records.size), end == sieve_model.end_offset(records, records.size)
   claim result == sieve_model.last_damage(records, size)
 
   var damage = take @damage

@@ -132,22 +132,22 @@ type Timeline { rows: List<Row>, latest: Record, time: Time, known: Known? }
 type Known { occupancy: Occupancy, snapshot: Point, settled_rows: Size }
 
 // Whether this is the timeline as of the record `at`.
-spec fn Timeline.is_at(self, records: [Used], at: Int) -> Bool {
-  timeline_model.is_point_at(@point(), records, at)
-    and @latest == records[at].record
-    and timeline_model.are_lines(@rows, timeline_model.lines_to(records, at), records)
-    and @known?.occupancy == timeline_model.occupancy_at(records, at)
+spec fn Timeline.is_at(self, used: [Used], at: Int) -> Bool {
+  timeline_model.is_point_at(@point(), used, at)
+    and @latest == used[at].record
+    and timeline_model.are_lines(@rows, timeline_model.lines_to(used, at), used)
+    and @known?.occupancy == timeline_model.occupancy_at(used, at)
     and if @known is some(known) {
-      timeline_model.is_point_at(known.snapshot, records, timeline_model.snapshot_for(records, at))
+      timeline_model.is_point_at(known.snapshot, used, timeline_model.snapshot_for(used, at))
         and known.settled_rows
-          == timeline_model.lines_to(records, timeline_model.snapshot_for(records, at)).size
+          == timeline_model.lines_to(used, timeline_model.snapshot_for(used, at)).size
     }
 }
 
-fn Timeline.begin(first: Found, records: ProofOnly<List<Used>>) -> Timeline {
-  proved require records.first()?.record == first.record
-  proved require records[0].damage_before == sieve_model.unreadable_before([first], 0)
-  claim result.is_at(records, 0)
+fn Timeline.begin(first: Found, used: ProofOnly<List<Used>>) -> Timeline {
+  proved require used.first()?.record == first.record
+  proved require used[0].damage_before == sieve_model.unreadable_before([first], 0)
+  claim result.is_at(used, 0)
 
   time = Time { ms: 0, is_uncertain: false }
   var timeline = Timeline { rows: [], latest: first.record, time, known: none }
@@ -162,27 +162,27 @@ fn Timeline.resume(
   edit self,
   damage: [Fault],
   next: Record,
-  records: ProofOnly<List<Used>>,
+  used: ProofOnly<List<Used>>,
   at: ProofOnly<Int>,
 ) {
-  proved require @is_at(records, at), records.get(at + 1)?.record == next
-  proved require records[at + 1].damage_before == damage
-  claim @is_at(records, at + 1) by { cases damage.size == 0 }
+  proved require @is_at(used, at), used.get(at + 1)?.record == next
+  proved require used[at + 1].damage_before == damage
+  claim @is_at(used, at + 1) by { cases damage.size == 0 }
 
-  proof timeline_model.settled_lines_stay(records, at)
+  proof timeline_model.settled_lines_stay(used, at)
   @mark(damage)
   prove timeline_model.are_lines(
     @rows,
-    timeline_model.lines_to(records, at) + timeline_model.damage_lines(at, damage),
-    records,
+    timeline_model.lines_to(used, at) + timeline_model.damage_lines(at, damage),
+    used,
   )
   @add(next)
 }
 
 // Takes the damage after the last record used.
-fn Timeline.finish(edit self, damage: [Fault], records: ProofOnly<List<Used>>) {
-  proved require @is_at(records, records.size - 1)
-  claim timeline_model.are_lines(@rows, timeline_model.lines_of(records, damage), records)
+fn Timeline.finish(edit self, damage: [Fault], used: ProofOnly<List<Used>>) {
+  proved require @is_at(used, used.size - 1)
+  claim timeline_model.are_lines(@rows, timeline_model.lines_of(used, damage), used)
 
   @remark(:last_record)
   @mark(damage)

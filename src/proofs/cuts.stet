@@ -17,14 +17,14 @@ pub proof fn a_cut_loses_no_row(trace: [u8], rows: [Row], i: Int, cut: Size, cut
 
   claim i < cut_rows.size and every above in 0..i + 1 { cut_rows[above] == rows[above] }
 
-  (records, kept) = (rules.used_in(trace), rules.used_in(trace[..cut]))
+  (used, kept) = (rules.used_in(trace), rules.used_in(trace[..cut]))
   rules.the_rows_span_the_records(trace, rows, i)
   a_cut_keeps_used_records(trace, cut, rules.place_of(trace, i))
-  a_line_was_there(records, kept.size - 1, records.size - 1, i)
-  later_records_are_ignored(kept, records, kept.size - 1)
+  a_line_was_there(used, kept.size - 1, used.size - 1, i)
+  later_records_change_no_line(kept, used, kept.size - 1)
   prove every at in 0..kept.size {
-    timeline_model.ms_at(kept, at) == timeline_model.ms_at(records, at)
-      and timeline_model.is_uncertain_at(kept, at) == timeline_model.is_uncertain_at(records, at)
+    timeline_model.ms_at(kept, at) == timeline_model.ms_at(used, at)
+      and timeline_model.is_uncertain_at(kept, at) == timeline_model.is_uncertain_at(used, at)
   }
 }
 
@@ -40,40 +40,41 @@ proof fn a_cut_keeps_used_records(trace: [u8], cut: Size, at: Int) {
 
   kept = scan.records_in(trace[..cut])
   scan.a_cut_keeps_whole_records(trace, cut)
-  sieve_model.later_records_are_ignored(kept, records, kept.size)
+  sieve_model.later_records_change_no_verdict(kept, records, kept.size)
   sieve_model.used_records_are_kept(records, kept.size, records.size)
 }
 
-proof fn later_records_are_ignored(kept: [Used], records: [Used], at: Int) {
-  require kept.is_prefix_of(records), 0 <= at < kept.size
+// A file's first records give the same lines as they would if it ended there.
+proof fn later_records_change_no_line(kept: [Used], used: [Used], at: Int) {
+  require kept.is_prefix_of(used), 0 <= at < kept.size
   decreases at
 
-  claim timeline_model.ms_at(kept, at) == timeline_model.ms_at(records, at)
-  claim timeline_model.is_uncertain_at(kept, at) == timeline_model.is_uncertain_at(records, at)
-  claim timeline_model.occupancy_at(kept, at) == timeline_model.occupancy_at(records, at)
-  claim timeline_model.snapshot_for(kept, at) == timeline_model.snapshot_for(records, at)
-  claim timeline_model.lines_to(kept, at) == timeline_model.lines_to(records, at)
+  claim timeline_model.ms_at(kept, at) == timeline_model.ms_at(used, at)
+  claim timeline_model.is_uncertain_at(kept, at) == timeline_model.is_uncertain_at(used, at)
+  claim timeline_model.occupancy_at(kept, at) == timeline_model.occupancy_at(used, at)
+  claim timeline_model.snapshot_for(kept, at) == timeline_model.snapshot_for(used, at)
+  claim timeline_model.lines_to(kept, at) == timeline_model.lines_to(used, at)
 
   if at > 0 {
-    later_records_are_ignored(kept, records, at - 1)
-    later_records_are_ignored(kept, records, timeline_model.snapshot_for(records, at - 1))
+    later_records_change_no_line(kept, used, at - 1)
+    later_records_change_no_line(kept, used, timeline_model.snapshot_for(used, at - 1))
   }
 }
 
 // The line of an event that's no later than the record `at` was already in its place by then.
-proof fn a_line_was_there(records: [Used], at: Int, last: Int, i: Int) {
-  require 0 <= at <= last < records.size
+proof fn a_line_was_there(used: [Used], at: Int, last: Int, i: Int) {
+  require 0 <= at <= last < used.size
 
-  spec lines = timeline_model.lines_to(records, last)
+  spec lines = timeline_model.lines_to(used, last)
 
   require 0 <= i < lines.size, lines[i].at <= at, lines[i].cause is :snapshot | :change(_, _)
   decreases last
 
-  claim i < timeline_model.lines_to(records, at).size
-  claim every above in 0..i + 1 { timeline_model.lines_to(records, at)[above] == lines[above] }
+  claim i < timeline_model.lines_to(used, at).size
+  claim every above in 0..i + 1 { timeline_model.lines_to(used, at)[above] == lines[above] }
 
   if at < last {
-    timeline_model.settled_lines_stay(records, last - 1)
-    a_line_was_there(records, at, last - 1, i)
+    timeline_model.settled_lines_stay(used, last - 1)
+    a_line_was_there(used, at, last - 1, i)
   }
 }

@@ -12,7 +12,8 @@ pub spec fn ends_in_stray_bytes(trace: [u8]) -> Bool {
   require trace.size <= 1 << 48
 
   records = scan.records_in(trace)
-  has_stray_bytes(records, records.size) or sieve_model.end_of(records, records.size) < trace.size
+  has_stray_bytes(records, records.size)
+    or sieve_model.end_offset(records, records.size) < trace.size
 }
 
 // The same, among the first `count` records.

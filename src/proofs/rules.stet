@@ -166,111 +166,111 @@ pub proof fn only_a_flawless_trace_has_no_fault(trace: [u8], rows: [Row]) {
   prove (rows[rows.size - 1].cause is :fault(_)) == not is_used_to_the_end
 }
 
-pub spec fn is_flawless_to(records: [Used], last: Int) -> Bool {
-  0 <= last < records.size and records[0].damage_before.size == 0 and every at in 1..last + 1 {
-    timeline_model.is_unbroken(records, at) and not timeline_model.is_contradiction(records, at)
+pub spec fn is_flawless_to(used: [Used], last: Int) -> Bool {
+  0 <= last < used.size and used[0].damage_before.size == 0 and every at in 1..last + 1 {
+    timeline_model.is_unbroken(used, at) and not timeline_model.is_contradiction(used, at)
   }
 }
 
 // What the records up to `last` say of the time between the record `at` and the next.
-pub spec fn known_after(records: [Used], at: Int, last: Int) -> Occupancy? {
-  if timeline_model.is_unbroken(records, at + 1) and not is_doubted(records, at, last) {
-    timeline_model.occupancy_at(records, at)
+pub spec fn known_after(used: [Used], at: Int, last: Int) -> Occupancy? {
+  if timeline_model.is_unbroken(used, at + 1) and not is_doubted(used, at, last) {
+    timeline_model.occupancy_at(used, at)
   } else {
     none
   }
 }
 
 // Whether a contradiction comes later, with no snapshot before it to settle that time.
-pub spec fn is_doubted(records: [Used], at: Int, last: Int) -> Bool {
+pub spec fn is_doubted(used: [Used], at: Int, last: Int) -> Bool {
   any later in at + 1..last + 1 {
-    timeline_model.is_contradiction(records, later)
-      and timeline_model.snapshot_for(records, later - 1) <= at
+    timeline_model.is_contradiction(used, later)
+      and timeline_model.snapshot_for(used, later - 1) <= at
   }
 }
 
 // The record that a line holds until.
-spec fn end_of(lines: [Line], i: Int, last: Int) -> Int { lines.get(i + 1)?.at else last }
+spec fn holds_until(lines: [Line], i: Int, last: Int) -> Int { lines.get(i + 1)?.at else last }
 
 // The record whose lines the record `at` adds to.
-spec fn base_of(records: [Used], at: Int) -> Int {
-  if timeline_model.is_contradiction(records, at) {
-    timeline_model.snapshot_for(records, at - 1)
+spec fn base_of(used: [Used], at: Int) -> Int {
+  if timeline_model.is_contradiction(used, at) {
+    timeline_model.snapshot_for(used, at - 1)
   } else {
     at - 1
   }
 }
 
-proof fn lines_are_in_order(records: [Used], last: Int) {
-  require 0 <= last < records.size
+proof fn lines_are_in_order(used: [Used], last: Int) {
+  require 0 <= last < used.size
   decreases last
 
-  spec lines = timeline_model.lines_to(records, last)
+  spec lines = timeline_model.lines_to(used, last)
   claim lines.size > 0 and lines[0].at == 0
-  claim every i in 0..lines.size { 0 <= lines[i].at <= end_of(lines, i, last) <= last }
+  claim every i in 0..lines.size { 0 <= lines[i].at <= holds_until(lines, i, last) <= last }
   claim every line in lines {
-    if line.occupancy is some(shown) { timeline_model.occupancy_at(records, line.at) == shown }
+    if line.occupancy is some(shown) { timeline_model.occupancy_at(used, line.at) == shown }
   }
 
-  claim lines[lines.size - 1].occupancy == timeline_model.occupancy_at(records, last)
+  claim lines[lines.size - 1].occupancy == timeline_model.occupancy_at(used, last)
 
-  if last > 0 { lines_are_in_order(records, base_of(records, last)) }
+  if last > 0 { lines_are_in_order(used, base_of(used, last)) }
 }
 
-proof fn lines_hold(records: [Used], last: Int, i: Int, at: Int) {
-  require 0 <= last < records.size
+proof fn lines_hold(used: [Used], last: Int, i: Int, at: Int) {
+  require 0 <= last < used.size
 
-  spec lines = timeline_model.lines_to(records, last)
+  spec lines = timeline_model.lines_to(used, last)
 
-  require 0 <= i < lines.size, 0 <= at < last, lines[i].at <= at < end_of(lines, i, last)
+  require 0 <= i < lines.size, 0 <= at < last, lines[i].at <= at < holds_until(lines, i, last)
   decreases last
 
-  claim lines[i].occupancy == known_after(records, at, last)
+  claim lines[i].occupancy == known_after(used, at, last)
 
-  base = base_of(records, last)
-  lines_are_in_order(records, base)
-  if at < base { lines_hold(records, base, i, at) }
+  base = base_of(used, last)
+  lines_are_in_order(used, base)
+  if at < base { lines_hold(used, base, i, at) }
 }
 
-proof fn change_lines_follow_on(records: [Used], last: Int, i: Int) {
-  require 0 <= last < records.size
+proof fn change_lines_follow_on(used: [Used], last: Int, i: Int) {
+  require 0 <= last < used.size
   decreases last
 
-  spec lines = timeline_model.lines_to(records, last)
+  spec lines = timeline_model.lines_to(used, last)
   claim if lines.get(i) is some(line) and line.cause is :change(block, state) {
     i > 0
       and lines[i - 1].occupancy is some(before)
       and line.occupancy == before.changed(block, state)
-      and timeline_model.is_unbroken(records, line.at)
-      and records[line.at].record.event == :change(block, state)
-      and records.get(lines[i - 1].at)?.record.block_count == records[line.at].record.block_count
+      and timeline_model.is_unbroken(used, line.at)
+      and used[line.at].record.event == :change(block, state)
+      and used.get(lines[i - 1].at)?.record.block_count == used[line.at].record.block_count
   }
 
   claim if lines.last() is some(line) and line.occupancy is not none {
-    records.get(line.at)?.record.block_count == records[last].record.block_count
+    used.get(line.at)?.record.block_count == used[last].record.block_count
   }
 
   if last > 0 {
-    lines_are_in_order(records, base_of(records, last))
-    change_lines_follow_on(records, base_of(records, last), i)
+    lines_are_in_order(used, base_of(used, last))
+    change_lines_follow_on(used, base_of(used, last), i)
   }
 }
 
-pub proof fn no_earlier_line_is_the_last(records: [Used], last: Int) {
-  require 0 <= last < records.size
+pub proof fn no_earlier_line_is_the_last(used: [Used], last: Int) {
+  require 0 <= last < used.size
   decreases last
 
-  claim every line in timeline_model.lines_to(records, last) { line.cause is not :last_record }
+  claim every line in timeline_model.lines_to(used, last) { line.cause is not :last_record }
 
-  if last > 0 { no_earlier_line_is_the_last(records, base_of(records, last)) }
+  if last > 0 { no_earlier_line_is_the_last(used, base_of(used, last)) }
 }
 
-proof fn faults_stay(records: [Used], last: Int) {
-  require 0 <= last < records.size
+proof fn faults_stay(used: [Used], last: Int) {
+  require 0 <= last < used.size
   decreases last
 
-  claim (every line in timeline_model.lines_to(records, last) { line.cause is not :fault(_) })
-    == is_flawless_to(records, last)
+  claim (every line in timeline_model.lines_to(used, last) { line.cause is not :fault(_) })
+    == is_flawless_to(used, last)
 
-  if last > 0 { faults_stay(records, last - 1) }
+  if last > 0 { faults_stay(used, last - 1) }
 }

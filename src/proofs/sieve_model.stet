@@ -4,7 +4,8 @@ import ../record { Record }
 import ../scan { Found }
 import ../timeline { Fault }
 
-// A record that's used, with its index among the intact ones.
+// A record that's used, with its index among the intact ones. In every proof, `records` is all that
+// are intact, and `used` is just those of them that aren't stale.
 pub spec data Used { index: Int, record: Record, damage_before: List<Fault> }
 
 // The index of the last record that's used from this boot, among the first `count`.
@@ -32,7 +33,7 @@ pub spec fn is_stale(records: [Found], at: Int) -> Bool {
 }
 
 // The offset at which the first `count` records end.
-pub spec fn end_of(records: [Found], count: Int) -> Int {
+pub spec fn end_offset(records: [Found], count: Int) -> Int {
   require 0 <= count <= records.size
 
   if count == 0 { 0 } else { records[count - 1].offset + 24 }
@@ -45,7 +46,7 @@ pub spec fn run_start(records: [Found], at: Int) -> Int {
 
   claim 0 <= result <= at
 
-  if is_stale(records, at - 1) and records[at].offset <= end_of(records, at) {
+  if is_stale(records, at - 1) and records[at].offset <= end_offset(records, at) {
     run_start(records, at - 1)
   } else {
     at
@@ -55,7 +56,7 @@ pub spec fn run_start(records: [Found], at: Int) -> Int {
 pub spec fn unreadable_before(records: [Found], at: Int) -> List<Fault> {
   require 0 <= at < records.size
 
-  end = end_of(records, at)
+  end = end_offset(records, at)
   if records[at].offset > end { [:unreadable(end, records[at].offset - end)] } else { [] }
 }
 
@@ -75,7 +76,7 @@ pub spec fn last_damage(records: [Found], size: Size) -> List<Fault> {
   require records.size <= 1 << 48
 
   damage = damage_to(records, records.size)
-  end = end_of(records, records.size)
+  end = end_offset(records, records.size)
   if end >= size { return damage }
   damage + [if size - end < 24 { :cut_off(end) } else { :unreadable(end, size - end) }]
 }
@@ -154,13 +155,13 @@ pub proof fn damage_is_listed(records: [Found], count: Int, n: Int) {
   spec at = used[n].index
   claim 0 <= at < count
   claim (used[n].damage_before.size == 0)
-    == ((n == 0 or used[n - 1].index == at - 1) and records[at].offset <= end_of(records, at))
+    == ((n == 0 or used[n - 1].index == at - 1) and records[at].offset <= end_offset(records, at))
 
   if n < used_to(records, count - 1).size { damage_is_listed(records, count - 1, n) }
 }
 
 // A file's first records are judged just as they would be if it ended there.
-pub proof fn later_records_are_ignored(kept: [Found], records: [Found], count: Int) {
+pub proof fn later_records_change_no_verdict(kept: [Found], records: [Found], count: Int) {
   require kept.is_prefix_of(records), 0 <= count <= kept.size, records.size <= 1 << 48
   decreases count
 
@@ -174,7 +175,7 @@ pub proof fn later_records_are_ignored(kept: [Found], records: [Found], count: I
   claim used_to(kept, count) == used_to(records, count)
 
   if count > 0 {
-    later_records_are_ignored(kept, records, count - 1)
-    later_records_are_ignored(kept, records, run_start(records, count - 1))
+    later_records_change_no_verdict(kept, records, count - 1)
+    later_records_change_no_verdict(kept, records, run_start(records, count - 1))
   }
 }

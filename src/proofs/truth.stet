@@ -86,12 +86,12 @@ pub proof fn a_row_tells_the_truth(trace: [u8], rows: [Row], i: Int, ride: [Fact
     from > 0 and ride[from - 1].occupancy.state(block) != state
   }
 
-  (intact, records) = (scan.records_in(trace), rules.used_in(trace))
-  sieve_model.just_the_stale_are_left_out(intact, intact.size)
-  used_sources = records.map(used => sources[used.index])
+  (records, used) = (scan.records_in(trace), rules.used_in(trace))
+  sieve_model.just_the_stale_are_left_out(records, records.size)
+  used_sources = used.map(entry => sources[entry.index])
   (first, last) = (rules.place_of(trace, i), rules.place_of(trace, i + 1))
   rules.the_rows_span_the_records(trace, rows, i)
-  a_record_tells_the_truth(records, first, ride, used_sources)
+  a_record_tells_the_truth(used, first, ride, used_sources)
   rules.the_rows_span_the_records(trace, rows, min(i + 1, rows.size - 1))
   rules.a_change_row_changes_one_block(trace, rows, i)
   if first > 0 {
@@ -100,13 +100,12 @@ pub proof fn a_row_tells_the_truth(trace: [u8], rows: [Row], i: Int, ride: [Fact
 
   if rows[i].occupancy is some(shown) {
     prove every at in first..last {
-      timeline_model.is_unbroken(records, at + 1)
-        and timeline_model.occupancy_at(records, at) == shown
+      timeline_model.is_unbroken(used, at + 1) and timeline_model.occupancy_at(used, at) == shown
     } by {
       rules.unknown_lasts_from_a_fault_to_a_snapshot(trace, rows, i, at)
     }
 
-    a_run_is_whole(records, first, last, shown, ride, used_sources)
+    a_run_is_whole(used, first, last, shown, ride, used_sources)
   }
 }
 
@@ -191,47 +190,46 @@ proof fn ahead_means_later(ride: [Fact], a: Int, b: Int) {
 }
 
 proof fn a_run_is_whole(
-  records: [Used],
+  used: [Used],
   first: Int,
   last: Int,
   shown: Occupancy,
   ride: [Fact],
   sources: [Int],
 ) {
-  require keeps_promises(ride), are_from(records, ride, sources), 0 <= first <= last < records.size
+  require keeps_promises(ride), are_from(used, ride, sources), 0 <= first <= last < used.size
   require every at in first..last {
-    timeline_model.is_unbroken(records, at + 1)
-      and timeline_model.occupancy_at(records, at) == shown
+    timeline_model.is_unbroken(used, at + 1) and timeline_model.occupancy_at(used, at) == shown
   }
 
   decreases last
 
   claim sources[last] == sources[first] + last - first
   claim every n in sources[first]..sources[last] { ride[n].occupancy == shown }
-  claim timeline_model.ms_at(records, last) - timeline_model.ms_at(records, first)
+  claim timeline_model.ms_at(used, last) - timeline_model.ms_at(used, first)
     == ride[sources[last]].ms - ride[sources[first]].ms
 
   if first < last {
-    a_run_is_whole(records, first, last - 1, shown, ride, sources)
-    a_record_tells_the_truth(records, last - 1, ride, sources)
+    a_run_is_whole(used, first, last - 1, shown, ride, sources)
+    a_record_tells_the_truth(used, last - 1, ride, sources)
     a_pair_is_judged_rightly(ride, sources[last - 1], sources[last])
   }
 }
 
-proof fn a_record_tells_the_truth(records: [Used], at: Int, ride: [Fact], sources: [Int]) {
-  require keeps_promises(ride), are_from(records, ride, sources), 0 <= at < records.size
+proof fn a_record_tells_the_truth(used: [Used], at: Int, ride: [Fact], sources: [Int]) {
+  require keeps_promises(ride), are_from(used, ride, sources), 0 <= at < used.size
   decreases at
 
-  claim if timeline_model.occupancy_at(records, at) is some(known) {
+  claim if timeline_model.occupancy_at(used, at) is some(known) {
     known == ride[sources[at]].occupancy
   }
 
-  claim if not timeline_model.is_uncertain_at(records, at) {
-    timeline_model.ms_at(records, at) == ride[sources[at]].ms - ride[sources[0]].ms
+  claim if not timeline_model.is_uncertain_at(used, at) {
+    timeline_model.ms_at(used, at) == ride[sources[at]].ms - ride[sources[0]].ms
   }
 
   if at > 0 {
-    a_record_tells_the_truth(records, at - 1, ride, sources)
+    a_record_tells_the_truth(used, at - 1, ride, sources)
     a_pair_is_judged_rightly(ride, sources[at - 1], sources[at])
   }
 }
