@@ -1,4 +1,5 @@
 // Finds the intact records in a trace, among whatever damage it has.
+import ./proofs/bounds { max_list_size }
 import ./record { Record, record_size }
 
 pub data Found { offset: Size, record: Record }
@@ -42,7 +43,7 @@ fn record_at(trace: [u8], offset: Size) -> Record? {
 // All the intact records that start before `end`, in the order of the file. A record's first 21
 // bytes are its own, so no other starts there.
 pub spec fn records_before(trace: [u8], end: Int) -> List<Found> {
-  require end <= trace.size <= 1 << 48
+  require end <= trace.size <= max_list_size
   decreases end
 
   claim result.size <= max(end, 0)
@@ -65,13 +66,13 @@ pub spec fn has_room_at(earlier: [Found], offset: Int) -> Bool {
 }
 
 pub spec fn records_in(trace: [u8]) -> List<Found> {
-  require trace.size <= 1 << 48
+  require trace.size <= max_list_size
 
   records_before(trace, trace.size)
 }
 
 proof fn records_are_kept(trace: [u8], from: Int, end: Int) {
-  require 0 <= from <= end <= trace.size <= 1 << 48
+  require 0 <= from <= end <= trace.size <= max_list_size
   decreases end
 
   claim records_before(trace, from).is_prefix_of(records_before(trace, end))
@@ -90,7 +91,7 @@ proof fn records_are_kept(trace: [u8], from: Int, end: Int) {
 
 // A search from `from` finds the next of the trace's records, or none if there are no more.
 pub proof fn records_are_found_in_turn(trace: [u8], from: Size, next: Found?) {
-  require from <= trace.size <= 1 << 48, next == next_record(trace, from)
+  require from <= trace.size <= max_list_size, next == next_record(trace, from)
   require has_room_at(records_before(trace, from), from)
 
   spec count = records_before(trace, from).size
@@ -111,7 +112,7 @@ pub proof fn records_are_found_in_turn(trace: [u8], from: Size, next: Found?) {
 
 // A file that's cut off has just the records that end before the cut.
 pub proof fn a_cut_keeps_whole_records(trace: [u8], cut: Size) {
-  require cut <= trace.size <= 1 << 48
+  require cut <= trace.size <= max_list_size
 
   spec kept = records_in(trace[..cut])
   claim kept.is_prefix_of(records_in(trace))
@@ -122,7 +123,7 @@ pub proof fn a_cut_keeps_whole_records(trace: [u8], cut: Size) {
 }
 
 proof fn a_cut_moves_the_end(trace: [u8], cut: Size, end: Int) {
-  require 0 <= end <= cut <= trace.size <= 1 << 48
+  require 0 <= end <= cut <= trace.size <= max_list_size
   decreases end
 
   claim records_before(trace[..cut], end) == records_before(trace, min(end, max(cut - 23, 0)))
@@ -133,7 +134,7 @@ proof fn a_cut_moves_the_end(trace: [u8], cut: Size, end: Int) {
 // Takes a file that's nothing but intact records, end to end, and cuts it anywhere or not at all.
 // Whatever those records hold, each whole one is found, and no other is made up from their bytes.
 pub proof fn an_undamaged_trace_has_just_its_own_records(trace: [u8], cut: Size) {
-  require cut <= trace.size <= 1 << 48, is_undamaged(trace)
+  require cut <= trace.size <= max_list_size, is_undamaged(trace)
 
   spec found = records_in(trace[..cut])
   claim found.size == cut / 24
@@ -144,7 +145,7 @@ pub proof fn an_undamaged_trace_has_just_its_own_records(trace: [u8], cut: Size)
 }
 
 proof fn undamaged_records_are_end_to_end(trace: [u8], end: Int) {
-  require 0 <= end <= trace.size <= 1 << 48, is_undamaged(trace)
+  require 0 <= end <= trace.size <= max_list_size, is_undamaged(trace)
   decreases end
 
   spec found = records_before(trace, end)
@@ -164,7 +165,7 @@ proof fn undamaged_records_are_end_to_end(trace: [u8], end: Int) {
 }
 
 spec fn is_undamaged(trace: [u8]) -> Bool {
-  trace.size <= 1 << 48
+  trace.size <= max_list_size
     and trace.size % 24 == 0
     and every n in 0..trace.size / 24 { record_at(trace, n * 24) is not none }
 }

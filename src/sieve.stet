@@ -1,4 +1,5 @@
 // Leaves out the stale records, which are late or repeated, and lists the damage between the rest.
+import ./proofs/bounds { max_list_size }
 import ./proofs/sieve_model
 import ./record { Record, record_size }
 import ./scan { Found }
@@ -14,7 +15,7 @@ pub type Sieve {
 
 // Whether this is the sieve once it has seen the first `count` records.
 pub spec fn Sieve.is_at(self, records: [Found], count: Int) -> Bool {
-  1 <= count <= records.size <= 1 << 48
+  1 <= count <= records.size <= max_list_size
     and @damage == sieve_model.damage_to(records, count)
     and every boot: u16 {
       @last_used.get(boot) == match sieve_model.last_used(records, count, boot) {
@@ -26,7 +27,7 @@ pub spec fn Sieve.is_at(self, records: [Found], count: Int) -> Bool {
 
 // A trace's first record is always used.
 pub fn Sieve.begin(first: Record, records: ProofOnly<List<Found>>) -> Sieve {
-  proved require records.size <= 1 << 48, records.first()?.record == first
+  proved require records.size <= max_list_size, records.first()?.record == first
   claim result.is_at(records, 1)
 
   Sieve { last_used: Map.of_pairs([(first.boot, first.sequence)]), damage: [] }
@@ -85,7 +86,7 @@ pub fn Sieve.finish(
 fn is_ahead(sequence: u32, last: u32) -> Bool { 1 <= sequence -% last <= max_sequence_step }
 
 fn Sieve.leave_out(edit self, offset: Size) {
-  proved require if @damage.last() is some(:stale(_, count)) { count < 1 << 48 }
+  proved require if @damage.last() is some(:stale(_, count)) { count < max_list_size }
 
   if @damage.last() is some(:stale(start, count)) {
     @damage[@damage.size - 1] = :stale(start, count + 1)

@@ -71,13 +71,13 @@ pub fn rows_of(trace: [u8]) -> List<Row>? {
   while scan.next_record(trace, start + scan.min_spacing) is some(found) {
     // The sieve has seen each record up to the one that starts at `start`.
     invariant sieve.is_at(records, count) and start == records[count - 1].offset
-    invariant scan.records_before(trace, start + 21).size == count
+    invariant scan.records_before(trace, start + scan.min_spacing).size == count
 
     // The timeline is right as far as the last of them that's used.
     invariant timeline.is_at(used, sieve_model.used_to(records, count).size - 1)
     decreases trace.size - start
 
-    proof scan.records_are_found_in_turn(trace, start + 21, found)
+    proof scan.records_are_found_in_turn(trace, start + scan.min_spacing, found)
     proof sieve_model.used_records_are_kept(records, count + 1, records.size)
     spec at = sieve_model.used_to(records, count).size - 1
     if sieve.pass(start + record_size, found, proof_only(records), proof_only(count))
@@ -89,7 +89,7 @@ pub fn rows_of(trace: [u8]) -> List<Row>? {
     spec count += 1
   }
 
-  proof scan.records_are_found_in_turn(trace, start + 21, none)
+  proof scan.records_are_found_in_turn(trace, start + scan.min_spacing, none)
   last_damage = sieve.finish(start + record_size, trace.size, proof_only(records))
   timeline.finish(last_damage, proof_only(used))
   take timeline.rows

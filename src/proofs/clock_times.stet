@@ -4,6 +4,7 @@ import ../scan
 import ../stretches { Span, Stretch }
 import ../timeline { Row, has_no_negative_time }
 import ../track { Block }
+import ./bounds { max_list_size }
 import ./rules
 import ./truth { Fact }
 
@@ -60,7 +61,8 @@ pub proof fn a_stretch_keeps_its_length(
   block: Block,
   span: Span,
 ) {
-  require clock.are_set(rows, unset, ends_at), 0 <= span.start < span.end <= rows.size <= 1 << 48
+  require clock.are_set(rows, unset, ends_at),
+    0 <= span.start < span.end <= rows.size <= max_list_size
   require has_no_negative_time(unset), has_no_negative_time(rows)
 
   spec was = stretches.describe(unset, block, span)

@@ -1,6 +1,7 @@
 // Rule 5, proved by comparing the rows of any file with those of any beginning of it.
 import ../scan
 import ../timeline { Row }
+import ./bounds { max_list_size }
 import ./rules
 import ./sieve_model { Used }
 import ./timeline_model
@@ -29,7 +30,7 @@ pub proof fn a_cut_loses_no_row(trace: [u8], rows: [Row], i: Int, cut: Size, cut
 }
 
 proof fn a_cut_keeps_used_records(trace: [u8], cut: Size, at: Int) {
-  require cut <= trace.size <= 1 << 48, 0 <= at < rules.used_in(trace).size
+  require cut <= trace.size <= max_list_size, 0 <= at < rules.used_in(trace).size
 
   spec records = scan.records_in(trace)
 

@@ -3,13 +3,14 @@ import ../clock
 import ../ends { is_end_damaged, is_start_damaged }
 import ../scan { Found }
 import ../timeline { Row }
+import ./bounds { max_list_size }
 import ./rules
 import ./sieve_model { Used }
 import ./timeline_model
 
 // Whether some byte after the last record used is part of no intact record.
 pub spec fn ends_in_stray_bytes(trace: [u8]) -> Bool {
-  require trace.size <= 1 << 48
+  require trace.size <= max_list_size
 
   records = scan.records_in(trace)
   has_stray_bytes(records, records.size)
@@ -18,7 +19,7 @@ pub spec fn ends_in_stray_bytes(trace: [u8]) -> Bool {
 
 // The same, among the first `count` records.
 spec fn has_stray_bytes(records: [Found], count: Int) -> Bool {
-  require 0 <= count <= records.size <= 1 << 48
+  require 0 <= count <= records.size <= max_list_size
 
   last = sieve_model.used_to(records, count).last() else return false
   any at in 1..count {
@@ -75,7 +76,7 @@ proof fn the_first_line_stays(used: [Used], last: Int) {
 }
 
 proof fn stray_bytes_are_listed(records: [Found], count: Int) {
-  require 0 <= count <= records.size <= 1 << 48
+  require 0 <= count <= records.size <= max_list_size
   decreases count
 
   spec damage = sieve_model.damage_to(records, count)

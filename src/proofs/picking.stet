@@ -4,11 +4,14 @@ import ../clock
 import ../focus { Focus, Period }
 import ../timeline { Row }
 import ../track { Block }
+import ./bounds { max_list_size }
 import ./rules
 
 // Whether the code picks the row `i`.
 pub spec fn is_picked(rows: [Row], focus: Focus, i: Int) -> Bool {
-  rows.size <= 1 << 48 and focus.window(rows).0 <= i < focus.window(rows).1 and focus.keeps(rows[i])
+  rows.size <= max_list_size
+    and focus.window(rows).0 <= i < focus.window(rows).1
+    and focus.keeps(rows[i])
 }
 
 // These are written apart from focus.stet on purpose, so that one slip can't change both.

@@ -2,16 +2,17 @@
 import ../scan
 import ../timeline { Row, has_no_negative_time }
 import ../track { Occupancy }
+import ./bounds { max_list_size }
 import ./sieve_model { Used }
 import ./timeline_model { Line }
 
-// Whether these are the rows of the trace. No list in a running program is longer than this.
+// Whether these are the rows of the trace.
 pub spec fn are_rows_of(rows: [Row], trace: [u8]) -> Bool {
-  trace.size <= 1 << 48 and timeline.rows_of(trace) is some(found) and found == rows
+  trace.size <= max_list_size and timeline.rows_of(trace) is some(found) and found == rows
 }
 
 pub spec fn used_in(trace: [u8]) -> List<Used> {
-  require trace.size <= 1 << 48
+  require trace.size <= max_list_size
 
   sieve_model.used_in(scan.records_in(trace))
 }
@@ -19,7 +20,7 @@ pub spec fn used_in(trace: [u8]) -> List<Used> {
 // The index, among those used, of the record that dates the row `i`. Past the last row, it's the
 // last one's.
 pub spec fn place_of(trace: [u8], i: Int) -> Int {
-  require trace.size <= 1 << 48
+  require trace.size <= max_list_size
 
   used = used_in(trace)
   if used.size == 0 { return 0 }
@@ -29,7 +30,7 @@ pub spec fn place_of(trace: [u8], i: Int) -> Int {
 
 // That record's index among all that are intact.
 pub spec fn record_of(trace: [u8], i: Int) -> Int {
-  require trace.size <= 1 << 48
+  require trace.size <= max_list_size
 
   used_in(trace).get(place_of(trace, i))?.index else 0
 }

@@ -3,6 +3,7 @@
 import ../record { Record }
 import ../scan { Found }
 import ../timeline { Fault }
+import ./bounds { max_list_size }
 
 // A record that's used, with its index among the intact ones. In every proof, `records` is all that
 // are intact, and `used` is just those of them that aren't stale.
@@ -62,7 +63,7 @@ pub spec fn unreadable_before(records: [Found], at: Int) -> List<Fault> {
 
 // The damage among the first `count` records, since the last of them that's used.
 pub spec fn damage_to(records: [Found], count: Int) -> List<Fault> {
-  require 0 <= count <= records.size <= 1 << 48
+  require 0 <= count <= records.size <= max_list_size
   decreases count
 
   if not is_stale(records, count - 1) { return [] }
@@ -73,7 +74,7 @@ pub spec fn damage_to(records: [Found], count: Int) -> List<Fault> {
 
 // The damage after the last record used, in a trace that's `size` bytes long.
 pub spec fn last_damage(records: [Found], size: Size) -> List<Fault> {
-  require records.size <= 1 << 48
+  require records.size <= max_list_size
 
   damage = damage_to(records, records.size)
   end = end_offset(records, records.size)
@@ -83,7 +84,7 @@ pub spec fn last_damage(records: [Found], size: Size) -> List<Fault> {
 
 // The records that are used, among the first `count`.
 pub spec fn used_to(records: [Found], count: Int) -> List<Used> {
-  require 0 <= count <= records.size <= 1 << 48
+  require 0 <= count <= records.size <= max_list_size
   decreases count
 
   claim result.size <= count
@@ -97,14 +98,14 @@ pub spec fn used_to(records: [Found], count: Int) -> List<Used> {
 }
 
 pub spec fn used_in(records: [Found]) -> List<Used> {
-  require records.size <= 1 << 48
+  require records.size <= max_list_size
 
   used_to(records, records.size)
 }
 
 // Later records only add to the end of those that are used.
 pub proof fn used_records_are_kept(records: [Found], count: Int, more: Int) {
-  require 0 <= count <= more <= records.size <= 1 << 48
+  require 0 <= count <= more <= records.size <= max_list_size
   decreases more
 
   claim used_to(records, count).is_prefix_of(used_to(records, more))
@@ -117,7 +118,7 @@ pub proof fn used_records_are_kept(records: [Found], count: Int, more: Int) {
 
 // Rule 6: each intact record that isn't stale is used once, in the file's order, and no other is.
 pub proof fn just_the_stale_are_left_out(records: [Found], count: Int) {
-  require 0 <= count <= records.size <= 1 << 48
+  require 0 <= count <= records.size <= max_list_size
   decreases count
 
   spec used = used_to(records, count)
@@ -145,7 +146,7 @@ pub proof fn just_the_stale_are_left_out(records: [Found], count: Int) {
 // A record has no damage before it just if it starts the file, or comes straight after one that's
 // used.
 pub proof fn damage_is_listed(records: [Found], count: Int, n: Int) {
-  require 0 <= count <= records.size <= 1 << 48
+  require 0 <= count <= records.size <= max_list_size
 
   spec used = used_to(records, count)
 
@@ -162,7 +163,7 @@ pub proof fn damage_is_listed(records: [Found], count: Int, n: Int) {
 
 // A file's first records are judged just as they would be if it ended there.
 pub proof fn later_records_change_no_verdict(kept: [Found], records: [Found], count: Int) {
-  require kept.is_prefix_of(records), 0 <= count <= kept.size, records.size <= 1 << 48
+  require kept.is_prefix_of(records), 0 <= count <= kept.size, records.size <= max_list_size
   decreases count
 
   claim every boot: u16 {

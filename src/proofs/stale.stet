@@ -2,6 +2,7 @@
 import ../record { Record }
 import ../scan { Found }
 import ../timeline { Cause, Fault, Row }
+import ./bounds { max_list_size }
 import ./rules
 import ./sieve_model { Used }
 import ./timeline_model { Line }
@@ -53,7 +54,7 @@ spec fn last_record(records: [Found], count: Int, boot: u16) -> Record? {
 
 proof fn the_same_records_are_used(records: [Found], others: [Found], stale: Int, count: Int) {
   require sieve_model.is_stale(records, stale), lacks_just(others, records, stale)
-  require 0 <= count <= records.size <= 1 << 48
+  require 0 <= count <= records.size <= max_list_size
   decreases count
 
   spec other_count = if count <= stale { count } else { count - 1 }
@@ -112,7 +113,7 @@ spec fn counted_on(lines: [Line]) -> Int { lines.sum(line => counted_by(line.cau
 spec fn counted_before(used: [Used]) -> Int { used.sum(next => counted_in(next.damage_before)) }
 
 proof fn the_damage_counts_them(records: [Found], count: Int) {
-  require 0 <= count <= records.size <= 1 << 48
+  require 0 <= count <= records.size <= max_list_size
   decreases count
 
   claim counted_before(sieve_model.used_to(records, count))
