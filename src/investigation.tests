@@ -47,8 +47,7 @@ test "a file cut anywhere shows all that came before" (
   expect readings(before_cut) == expected_readings(ride, before_cut)
 }
 
-// A ride's rows, and the truth to hold their times to. They count from when its clock showed
-// `zero`.
+// A ride's rows, and the truth about them. Their times count from when its clock showed `zero`.
 data TimedRide { rows: List<Row>, ends_at: Size?, used: List<Fact>, zero: Int }
 
 // With `has_clock`, the clock is set to the true time of the last record used.
