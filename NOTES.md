@@ -20,11 +20,12 @@ Comments in src/ cite these by number.
 ### Rows
 - Blocks are unknown before the first snapshot, which isn't a fault. A snapshot only gets a row if it ends an unknown stretch or starts the timeline.
 - A new number of blocks gets a new heading.
-- The timeline says nothing about the time after its last row.
+- `last intact record` is the row of the last record used. The rows for any stale records and unreadable bytes after it follow it. The timeline says nothing about the time after its last row.
+- An unknown stretch only gets `or more` as a block's first, if unreadable bytes come before the first intact record, or as its last, if the end is damaged.
 
 ### Damage and gaps
 - Stray bytes count as a damaged record, even if no sequence number is missing.
-- Fewer than 24 bytes after the last intact record, stale or not, are called a cut, whatever they hold. More are called unreadable, even if the file is also cut.
+- Fewer than 24 bytes after the last intact record, stale or not, are called a cut, whatever they hold. From 24 up, they're called unreadable, even if the file is also cut.
 - If a record lost four or more last bytes, and the next happens to complete it (at most once in four billion times), it's the next that shows as damaged.
 - A restart, a record that comes later than the controller promises, and a new number of blocks are each treated like a gap that could hide a rollover, but their uncertain times may be too long as well as too short. After a restart, time goes on from the last record by the new counter's value, so the time that the controller was off is left out.
 - Between two records that are used, the rows for unreadable bytes and stale records come first, in the file's order. Then at most one gap, restart, overdue record or new number of blocks is named. After a restart, say, any missing records aren't listed.
@@ -42,6 +43,6 @@ Comments in src/ cite these by number.
 
 ### Messages and warnings
 - A refusal that gives a row's time keeps its `~`. If that's a clock time and the end is damaged, the warning about the end follows on standard error. The legend's time and the TIMEs that a refusal offers never have a `~`, since they're values of `--ends-at`.
-- The warning about the day only compares the options, so it's given even if the trace covers just one of those days. A period that's refused doesn't get it.
-- If `--ends-at` leaves no time certain, the warning about a period begins `All times are uncertain`.
+- The warnings go under the legend. The one about the day is given if `--from`, or else `--to`, is 24 hours or more before the TIME of `--ends-at`, and names the last time that it comes again. It only compares the options, so it's given even if the trace covers just one of those days. A period that's refused doesn't get it.
+- If `--ends-at` leaves no time certain, the warning about a period begins `All times are uncertain`, and a row that loses time says `all times are uncertain, especially earlier ones`. Lengths keep their own marks.
 - With a period or `--stretches`, the message for exit code 1 never says that the faults are marked, since some may not be printed. It points to the whole timeline.

@@ -34,13 +34,23 @@ tail -c +$((816 + 1)) "$samples/swapped.trace" > older
 expect_exit 0 "$PROGRAM" < older
 { head -n 13 "$samples/whole.txt"; echo '0:00:48.000    1032  . # # . . .  last intact record'; } | diff - out
 
-# README.md's example of stretches is what's printed.
-expect_exit 1 "$PROGRAM" --stretches --blocks 2 --from 0:00:20 --to 0:00:45 "$samples/missing.trace"
-grep -A 6 '^    Times count from' "$samples/../README.md" | cut -c 5- | diff - out
+# Takes an exit code, a sample and any options. README.md has to show that command, and below it
+# just what it prints.
+expect_example() {
+  example_code=$1
+  sample=$2
+  shift 2
+  expect_exit "$example_code" "$PROGRAM" "$@" "$samples/$sample"
+  awk -v command="    \$ out/ridetrace ${*:+$* }samples/$sample" '
+    is_below && /^[^ ]/ { exit }
+    is_below { print substr($0, 5) }
+    $0 == command { is_below = 1 }
+  ' "$samples/../README.md" | sed '$d' | diff - out
+}
 
-# So is its example of clock times.
-expect_exit 0 "$PROGRAM" --ends-at 14:22:40 --from 14:22:00 --to 14:22:10 "$samples/whole.trace"
-grep -B 1 -A 6 'is set to 14:22:40.000' "$samples/../README.md" | cut -c 5- | diff - out
+expect_example 0 whole.trace --ends-at 14:22:40 --from 14:22:10 --to 14:22:40
+expect_example 1 missing.trace --stretches --blocks 2 --from 0:00:20 --to 0:00:45
+expect_example 1 long-gap.trace
 
 cat "$samples/whole.trace" | "$PROGRAM" > out
 diff "$samples/whole.txt" out
